@@ -1,0 +1,17 @@
+# Notes
+
+## Open questions
+SPEC.md names no real chip and leaves these open. Each says what the driver does today.
+
+- **How does the chip tell a late marker from a new one?** It's taken to acknowledge each flush on the same line as its markers, and that line may be slow but never loses, repeats or reorders a report. A chip without that acknowledgment would need another scheme in markers.stet.
+- **Does a keypress silence urgent announcements too?** Yes. `silence` cancels everything, and `cancel` drops one message.
+- **What of a word that's longer than the chip's queue?** It can't be queued whole, and refusing it would lose words from an ingredient list, so it's streamed. It has a gap only if the caller stops polling for as long as the queue lasts.
+
+## Rules that must always hold
+1. I'm never told that a word was spoken before the chip has confirmed it.
+2. When speech resumes, I miss no words, and I hear an interrupted price again from its beginning.
+3. A late marker from speech that I canceled never advances a newer message.
+4. When I press a key the voice stops at once, however much was waiting, and what I canceled never comes back.
+5. I hear each word in one piece, at the pitch and speed that were asked for, even after a flush.
+6. An urgent announcement never waits for less urgent speech.
+7. Every message ends exactly once, as finished or as canceled.
