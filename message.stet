@@ -1,0 +1,74 @@
+// What a caller asks to have spoken.
+
+import ./chip { Sound, Voice }
+
+// A price may take several words, and means something else if its first ones are left out.
+internal type Role = plain | starts_price | continues_price
+
+// The word's sounds are those of its message from `start` up to `end`.
+internal data Word { start: Size, end: Size, voice: Voice, role: Role } where start < end
+
+// What lies between two words.
+internal type Boundary = inside_price | between_words | price_edge | message_end
+
+// A list of words, which are numbered from 0 in the order that they're added.
+pub type Message {
+  // The voice for the words that are added next.
+  pub voice: Voice,
+  internal readonly sounds: List<Sound> = [],
+  internal readonly words: List<Word> = [],
+}
+  claim every word in @words { word.end <= @sounds.size }
+  claim if @words.size > 0 { @words[0].role is not :continues_price }
+
+// A word has no sounds, so the chip could never confirm that it had spoken it.
+pub data EmptyWord {}
+
+pub EmptyWord is Shown {
+  fn text(self) -> Text { "a word needs at least one sound" }
+}
+
+pub fn Message.new(voice: Voice = Voice {}) -> Message { Message { voice } }
+
+pub fn Message.word_count(self) -> Size { @words.size }
+
+pub fn Message.add_word(edit self, sounds: [Sound]) fails EmptyWord {
+  claim fails == sounds.is_empty()
+  claim if fails { identical(self, old self) }
+
+  if sounds.is_empty() { fail EmptyWord {} }
+  @append(sounds, :plain)
+}
+
+// Adds words that have to be heard together. If they're interrupted, they start again from the
+// first. It suits a date or a dose as well as a price.
+pub fn Message.add_price(edit self, words: [[Sound]]) fails EmptyWord {
+  claim fails == words.any(sounds => sounds.is_empty())
+  claim if fails { identical(self, old self) }
+
+  if words.any(sounds => sounds.is_empty()) { fail EmptyWord {} }
+  for at, sounds in words {
+    @append(sounds, if at == 0 { :starts_price } else { :continues_price })
+  }
+}
+
+fn Message.append(edit self, sounds: [Sound], role: Role) {
+  require not sounds.is_empty()
+  require role is not :continues_price or @words.size > 0
+
+  start = @sounds.size
+  @sounds.extend(sounds)
+  @words.push(Word { start, end: @sounds.size, voice: @voice, role })
+}
+
+// Returns what comes after the first `count` words.
+internal fn Message.boundary_after(self, count: Size) -> Boundary {
+  require 1 <= count <= @words.size
+
+  next = @words.get(count) else return :message_end
+  match next.role {
+    :continues_price => :inside_price
+    :starts_price => :price_edge
+    :plain => if @words[count - 1].role is :plain { :between_words } else { :price_edge }
+  }
+}

@@ -1,0 +1,30 @@
+test "prices have edges, even where two meet" {
+  var message = Message()
+  message.add_word("tea")
+  message.add_word("was")
+  message.add_price(["four", "ten"])
+  message.add_price(["three"])
+  message.add_word("now")
+  boundaries = List.filled_by(message.word_count(), at => message.boundary_after(at + 1))
+  expect boundaries
+    == [:between_words, :price_edge, :inside_price, :price_edge, :price_edge, :message_end]
+}
+
+test "each word keeps its sounds, and the voice that it was added in" {
+  var message = Message(Voice { speed: 15 })
+  message.add_word([1, 2])
+  message.voice.pitch = 3
+  message.add_word([3])
+  expect message.sounds == [1, 2, 3]
+  expect message.words == [
+    Word { start: 0, end: 2, voice: Voice { speed: 15 }, role: :plain },
+    Word { start: 2, end: 3, voice: Voice { pitch: 3, speed: 15 }, role: :plain },
+  ]
+}
+
+test "an empty word is refused, and leaves no part of its price behind" {
+  var message = Message()
+  expect message.add_word("") fails EmptyWord {}
+  expect message.add_price(["four", ""]) fails EmptyWord {}
+  expect message.word_count() == 0
+}
