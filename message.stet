@@ -2,6 +2,9 @@
 
 import ./chip { Sound, Voice }
 
+// Names a message that a driver has been given. The driver never uses one twice.
+pub type MessageId = distinct Int
+
 // A price may take several words, and means something else if its first ones are left out.
 internal type Role = plain | starts_price | continues_price
 

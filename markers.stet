@@ -1,0 +1,82 @@
+// Keeps track of what each of the chip's markers stands for.
+//
+// A flush frees every marker at once, so that new speech doesn't wait. A report that's still on its
+// way may then have the same tag as a new marker. What tells them apart is their era, which is the
+// number of flushes before them: the chip's reports come in order, so a marker's report is from the
+// era that the last `:flushed` began.
+
+import ./chip { Report, Tag, marker_count }
+import ./message { MessageId }
+
+internal type Era = Size
+internal type MarkerCount = Int where 0 <= it <= marker_count
+
+// When this marker is reported, the first `words` words of the message have been spoken.
+internal data Mark { era: Era, tag: Tag, message: MessageId, words: Size }
+
+// The chip reported a marker that wasn't due, or a flush that wasn't asked for.
+pub data UnexpectedReport { report: Report }
+
+pub UnexpectedReport is Shown {
+  fn text(self) -> Text { "the speech chip sent a report that wasn't due: {@report}" }
+}
+
+internal type Markers {
+  // The era of what's written now.
+  internal readonly era: Era = 0,
+  // The era of the next report.
+  reported_era: Era = 0,
+  // The markers that may still be reported, oldest first.
+  awaited: Deque<Mark> = Deque(),
+  internal readonly free: MarkerCount = marker_count,
+  next_tag: Tag = 0,
+}
+
+internal fn Markers.new() -> Markers { Markers {} }
+
+// Returns the tag to write. Markers come back in order, so going round the tags finds a free one.
+internal fn Markers.place(edit self, message: MessageId, words: Size) -> Tag {
+  require @free > 0
+
+  tag = @next_tag
+  @next_tag = (tag + 1) % marker_count
+  @free -= 1
+  @awaited.push_back(Mark { era: @era, tag, message, words })
+  tag
+}
+
+internal fn Markers.note_flush(edit self) {
+  @era += 1
+  @free = marker_count
+}
+
+// Whether no more markers can arrive from that era.
+internal fn Markers.is_settled(self, era: Era) -> Bool { era < @reported_era }
+
+// Returns what a reported marker stands for.
+internal fn Markers.receive_marker(edit self, tag: Tag) -> Mark fails UnexpectedReport {
+  // A report that arrives ahead of a flush's acknowledgment is never taken for a marker that was
+  // written after that flush.
+  claim if succeeds { result.era == old @reported_era }
+  claim succeeds
+    == ((old @awaited).first() is some(due) and due.era == old @reported_era and due.tag == tag)
+  claim if succeeds { (old @awaited).first() == result } else { identical(self, old self) }
+
+  if not (@awaited.first() is some(due) and due.era == @reported_era and due.tag == tag) {
+    fail UnexpectedReport { report: :marker(tag) }
+  }
+
+  mark = @awaited.remove(0)
+  if mark.era == @era { @free += 1 }
+  mark
+}
+
+// Forgets the markers that the flush threw away, which are those of its era that never arrived.
+internal fn Markers.receive_flushed(edit self) fails UnexpectedReport {
+  claim fails == (old @reported_era == old @era)
+  claim if succeeds { @reported_era == old @reported_era + 1 } else { identical(self, old self) }
+
+  if @reported_era == @era { fail UnexpectedReport { report: :flushed } }
+  while @awaited.first()?.era == @reported_era { @awaited.pop_front() }
+  @reported_era += 1
+}
