@@ -1,0 +1,89 @@
+// Decides what to write to the chip next.
+
+import ./chip { Pitch, Room, Speed, Voice, marker_count, queue_size }
+import ./markers { MarkerCount }
+import ./message { Boundary, Message }
+
+// How much of a message has been written to the chip.
+internal data Cursor {
+  // The number of whole words.
+  words: Size,
+  // The number of sounds of the word after those. It's 0 unless that's longer than the queue.
+  sounds: Size = 0,
+  // The number of sounds since the last marker.
+  unmarked: Size = 0,
+}
+
+internal type Step = marker | pitch(Pitch) | speed(Speed) | sounds(Size) | wait
+
+// Markers that are this many sounds apart cover the whole queue.
+const even_spacing = queue_size / marker_count
+
+// Says whether a boundary gets a marker, given how many are free. Each word gets one while there
+// are plenty. As they run short they're spread out, and the last is kept for a boundary that
+// matters more. Speech never resumes inside a price, because no marker is ever put there.
+table is_worth_marking(boundary: Boundary, free: MarkerCount, is_far_from_last: Bool) -> Bool {
+  :inside_price  | _     | _     => false
+  :message_end   | _     | _     => true
+  :price_edge    | 0     | _     => false
+  :price_edge    | _     | _     => true
+  :between_words | 0..=1 | _     => false
+  :between_words | 2     | false => false
+  :between_words | _     | _     => true
+}
+
+// `voice` is the one that the chip will have when it reaches the end of its queue.
+internal fn next_step(
+  message: Message,
+  cursor: Cursor,
+  voice: Voice,
+  room: Room,
+  free: MarkerCount,
+) -> Step {
+  require cursor.is_unfinished(message)
+
+  // The queue never overflows, and no marker is written unless one is free.
+  claim if result is :sounds(count) { 1 <= count <= room }
+  claim if result is not :wait { room > 0 }
+  claim if result is :marker { free > 0 }
+
+  // A marker never lands inside a word or a price.
+  claim if result is :marker {
+    cursor.sounds == 0 and message.words.get(cursor.words)?.role != :continues_price
+  }
+
+  // A word is written in its own voice, and whole if the queue can hold it.
+  claim if result is :sounds(count) {
+    message.words.get(cursor.words) is some(word)
+      and word.voice == voice
+      and cursor.sounds + count <= word.end - word.start
+      and (cursor.sounds + count == word.end - word.start or word.end - word.start > queue_size)
+  }
+
+  // An empty queue is always given something, unless all that's left is the last marker.
+  claim if result is :wait and room == queue_size {
+    cursor.words == message.words.size and free == 0
+  }
+
+  if room == 0 { return :wait }
+  if cursor.sounds == 0 and cursor.unmarked > 0 {
+    boundary = message.boundary_after(cursor.words)
+    if is_worth_marking(boundary, free, cursor.unmarked >= even_spacing) {
+      return if free > 0 { :marker } else { :wait }
+    }
+  }
+
+  word = message.words[cursor.words]
+  if word.voice.pitch != voice.pitch { return :pitch(word.voice.pitch) }
+  if word.voice.speed != voice.speed { return :speed(word.voice.speed) }
+
+  size = word.end - word.start
+  left = size - cursor.sounds
+  if left <= room { :sounds(left) } else if size > queue_size { :sounds(room) } else { :wait }
+}
+
+// Whether the cursor is at a place in the message that has a sound or a marker still to write.
+internal fn Cursor.is_unfinished(self, message: Message) -> Bool {
+  if @sounds == 0 and @unmarked > 0 { return 1 <= @words <= message.words.size }
+  message.words.get(@words) is some(word) and @sounds < word.end - word.start
+}
