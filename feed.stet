@@ -87,3 +87,14 @@ internal fn Cursor.is_unfinished(self, message: Message) -> Bool {
   if @sounds == 0 and @unmarked > 0 { return 1 <= @words <= message.words.size }
   message.words.get(@words) is some(word) and @sounds < word.end - word.start
 }
+
+// Moves past some sounds of the current word.
+internal fn Cursor.after_sounds(self, message: Message, count: Size) -> Cursor {
+  word = message.words[@words]
+  unmarked = @unmarked + count
+  if @sounds + count == word.end - word.start {
+    Cursor { words: @words + 1, unmarked }
+  } else {
+    Cursor { words: @words, sounds: @sounds + count, unmarked }
+  }
+}

@@ -11,6 +11,16 @@ pub const fade_time = 2ms
 // A sound that came out of the speaker. If a flush ended it early, it's cut.
 pub data Heard { sound: Sound, voice: Voice, start: Duration, end: Duration, is_cut: Bool = false }
 
+// The world around the chip. Provide both ports with `with Chip, Simulation = SimulatedChip()`.
+pub port Simulation {
+  // Lets time pass.
+  advance(time: Duration)
+    require time >= 0ms
+
+  // Returns the sounds that have ended since the last call.
+  take_heard() -> List<Heard>
+}
+
 type Sent { report: Report, arrives: Duration }
 
 pub type SimulatedChip {
@@ -38,25 +48,23 @@ pub fn SimulatedChip.new(report_delay: Duration = 5ms, call_time: Duration = 0ms
 // Every sound lasts this long: 100 ms at the lowest speed, and 25 ms at the highest.
 pub fn sound_time(speed: Speed) -> Duration { 100ms - 5ms * Int(speed) }
 
-// Lets time pass.
-pub fn SimulatedChip.advance(edit self, time: Duration) {
-  require time >= 0ms
-
-  until = @now + time
-  while @playing is some(sound) and sound.end <= until {
-    @now = sound.end
-    @heard.push(sound)
-    @playing = none
-    @start_next_sound()
-  }
-
-  @now = until
-}
-
 pub fn SimulatedChip.is_silent(self) -> Bool { @playing is none }
 
-// Returns the sounds that have ended since the last call.
-pub fn SimulatedChip.take_heard(edit self) -> List<Heard> { replace(edit @heard, []) }
+pub SimulatedChip is Simulation {
+  fn advance(edit self, time: Duration) {
+    until = @now + time
+    while @playing is some(sound) and sound.end <= until {
+      @now = sound.end
+      @heard.push(sound)
+      @playing = none
+      @start_next_sound()
+    }
+
+    @now = until
+  }
+
+  fn take_heard(edit self) -> List<Heard> { replace(edit @heard, []) }
+}
 
 // Settings and markers take no time.
 fn SimulatedChip.start_next_sound(edit self) {

@@ -1,0 +1,37 @@
+// A message that the driver has accepted, and how far it has got.
+
+import ./feed { Cursor }
+import ./message { Message, MessageId }
+
+internal type Stage =
+  | waiting
+  | writing(Cursor)
+  | written  // All of it has been written, including its last marker.
+
+internal type Job {
+  internal readonly id: MessageId,
+  internal readonly message: Message,
+  // The number of words that the chip has confirmed.
+  internal readonly spoken: Size = 0,
+  internal stage: Stage = :waiting,
+}
+
+internal fn Job.new(id: MessageId, take message: Message) -> Job { Job { id, message } }
+
+internal fn Job.is_finished(self) -> Bool { @spoken == @message.words.size }
+
+// Records that the chip has spoken the first `words` words.
+internal fn Job.confirm(edit self, words: Size) {
+  require @spoken < words <= @message.words.size
+
+  @spoken = words
+}
+
+// Returns where to write from, or none if there's nothing to write now.
+internal fn Job.cursor(self) -> Cursor? {
+  match @stage {
+    :waiting => Cursor { words: @spoken }
+    :writing(cursor) => cursor
+    :written => none
+  }
+}

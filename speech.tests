@@ -1,0 +1,115 @@
+import ./chip { Voice, queue_size }
+import ./simulator { Heard, SimulatedChip, Simulation }
+
+with Chip, Simulation = SimulatedChip()
+
+// Each letter is a sound. A price is written as "$four-ten".
+fn message_of(text: Str, voice: Voice = Voice {}) -> Message {
+  var built = Message(voice)
+  for word in text.words() {
+    if word.strip_prefix("$") is some(price) {
+      built.add_price(price.bytes.split('-').list())
+    } else {
+      built.add_word(word)
+    }
+  }
+
+  built
+}
+
+fn run_for(edit driver: Driver, time: Duration) {
+  for _ in 0..time.ms() / 5 {
+    Simulation.advance(5ms)
+    driver.poll()
+  }
+}
+
+fn events_of(edit driver: Driver) -> List<Event> {
+  var events = List<Event>()
+  while driver.next_event() is some(event) { events.push(event) }
+  events
+}
+
+// A sound that was cut off is shown as a slash.
+fn spelled(heard: [Heard]) -> Text {
+  heard.map(each => if each.is_cut { u8('/') } else { each.sound }).utf8_lossy()
+}
+
+fn has_no_gap(heard: [Heard]) -> Bool {
+  List.filled_by(heard.size - 1, at => heard[at + 1].start - heard[at].end).all(gap => gap == 0ms)
+}
+
+test "messages are spoken in order, with no gaps, and each word is reported" {
+  var driver = Driver()
+  first = driver.say(message_of("organic green tea"))
+  second = driver.say(message_of("only $four-ten"))
+  run_for(edit driver, 2s)
+
+  heard = Simulation.take_heard()
+  expect spelled(heard) == "organicgreenteaonlyfourten" and has_no_gap(heard)
+  expect events_of(edit driver) == [
+    :spoken(first, 0),
+    :spoken(first, 1),
+    :spoken(first, 2),
+    :finished(first),
+    :spoken(second, 0),
+    :spoken(second, 1),
+    :spoken(second, 2),
+    :finished(second),
+  ]
+
+  expect driver.is_idle()
+}
+
+test "a word isn't reported until its marker arrives" {
+  Chip.report_delay = 1s
+  var driver = Driver()
+  id = driver.say(message_of("tea"))
+  run_for(edit driver, 1175ms)
+  expect spelled(Simulation.take_heard()) == "tea" and driver.next_event() is none
+  run_for(edit driver, 5ms)
+  expect events_of(edit driver) == [:spoken(id, 0), :finished(id)]
+}
+
+test "speech goes on while every marker is in use" {
+  Chip.report_delay = 10s
+  var driver = Driver()
+  driver.say(message_of("tea $one-ten ".repeat(10)))
+  run_for(edit driver, 6s)
+  heard = Simulation.take_heard()
+  expect spelled(heard) == "teaoneten".repeat(10) and has_no_gap(heard)
+  run_for(edit driver, 15s)
+  expect events_of(edit driver).size == 31 and driver.is_idle()
+}
+
+test "if polling stops, speech stops between words" {
+  var driver = Driver()
+  driver.say(message_of("organic jasmine blossom"))
+  Simulation.advance(10s)
+  expect spelled(Simulation.take_heard()) == "organicjasmine"
+}
+
+test "a word of any length is spoken in one piece" {
+  word = "x".repeat(each(queue_size - 1, queue_size, queue_size + 1, 100))
+  var driver = Driver()
+  driver.say(message_of("has {word} too", Voice { pitch: 1, speed: 15 }))
+  run_for(edit driver, 3s)
+  heard = Simulation.take_heard()
+  expect spelled(heard) == "has{word}too" and has_no_gap(heard) and driver.is_idle()
+}
+
+test "an empty message finishes at once" {
+  var driver = Driver()
+  id = driver.say(Message())
+  expect events_of(edit driver) == [:finished(id)] and driver.is_idle()
+}
+
+test "a stray report is a failure, and advances nothing" {
+  var driver = Driver()
+  id = driver.say(message_of("tea"))
+  Chip.next_report.answer_next(each(:marker(2), :flushed))
+  expect driver.poll() fails UnexpectedReport { .. }
+  expect driver.next_event() is none
+  run_for(edit driver, 1s)
+  expect events_of(edit driver) == [:spoken(id, 0), :finished(id)]
+}

@@ -1,0 +1,50 @@
+// Writes to the chip, and remembers the state that those writes leave it in.
+
+import ./chip { Chip, Room, Voice }
+import ./feed { Cursor, next_step }
+import ./job { Job }
+import ./markers { Markers }
+
+internal type Writer {
+  internal markers: Markers = Markers(),
+  // The voice that the chip will have when it reaches the end of its queue.
+  voice: Voice = Voice {},
+}
+
+internal fn Writer.new() -> Writer { Writer {} }
+
+// Writes as much of the job as the chip can take now, and returns the room that's left.
+internal fn Writer.write(edit self, edit job: Job, room: Room) -> Room {
+  var left: Room = room
+  while job.cursor() is some(cursor) {
+    match next_step(job.message, cursor, @voice, left, @markers.free) {
+      :wait => break
+      :marker => {
+        Chip.write(:marker(@markers.place(job.id, cursor.words)))
+        is_last = cursor.words == job.message.words.size
+        job.stage = if is_last { :written } else { :writing(Cursor { words: cursor.words }) }
+        left -= 1
+      }
+      :pitch(pitch) => {
+        Chip.write(:pitch(pitch))
+        @voice.pitch = pitch
+        job.stage = :writing(cursor)
+        left -= 1
+      }
+      :speed(speed) => {
+        Chip.write(:speed(speed))
+        @voice.speed = speed
+        job.stage = :writing(cursor)
+        left -= 1
+      }
+      :sounds(count) => {
+        start = job.message.words[cursor.words].start + cursor.sounds
+        for sound in job.message.sounds[start..start + count] { Chip.write(:sound(sound)) }
+        job.stage = :writing(cursor.after_sounds(job.message, count))
+        left -= count
+      }
+    }
+  }
+
+  left
+}
