@@ -21,6 +21,9 @@ pub type Event =
   | spoken(MessageId, Size)
   // Every word has been spoken. It's the message's last event.
   | finished(MessageId)
+  // The message was dropped after this many words had been confirmed. It's the message's last
+  // event.
+  | canceled(MessageId, Size)
 
 // A chip needs one driver, which has to be the only one to use it from the time it's powered on.
 pub unique type Driver {
@@ -46,6 +49,13 @@ pub fn Driver.say(edit self, take words: Message) -> ignorable MessageId uses ch
   id
 }
 
+// Stops the voice and cancels every message. Call it on a keypress.
+pub fn Driver.silence(edit self) uses chip.Chip {
+  // The flush comes first, so the time to silence doesn't depend on how much was waiting.
+  @writer.flush()
+  while @jobs.pop_front() is some(job) { @events.push_back(:canceled(job.id, job.spoken)) }
+}
+
 // Reads the chip's reports, and refills its queue. If it fails, the bad report has been dropped,
 // and the next call carries on.
 pub fn Driver.poll(edit self) fails UnexpectedReport uses chip.Chip {
@@ -66,7 +76,8 @@ pub fn Driver.next_event(edit self) -> Event? { @events.pop_front() }
 pub fn Driver.is_idle(self) -> Bool { @jobs.is_empty() }
 
 fn Driver.confirm(edit self, mark: Mark) {
-  edit job = @jobs[0]
+  edit job = @jobs.first() else return
+  if job.id != mark.message { return }  // The marker is a late one, from a canceled message.
   for word in job.spoken..mark.words { @events.push_back(:spoken(job.id, word)) }
   job.confirm(mark.words)
   if job.is_finished() {

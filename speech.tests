@@ -1,5 +1,5 @@
-import ./chip { Voice, queue_size }
-import ./simulator { Heard, SimulatedChip, Simulation }
+import ./chip { Voice, marker_count, queue_size }
+import ./simulator { Heard, SimulatedChip, Simulation, fade_time }
 
 with Chip, Simulation = SimulatedChip()
 
@@ -112,4 +112,48 @@ test "a stray report is a failure, and advances nothing" {
   expect driver.next_event() is none
   run_for(edit driver, 1s)
   expect events_of(edit driver) == [:spoken(id, 0), :finished(id)]
+}
+
+test "silence stops the voice within the chip's fade, and cancels everything" {
+  var driver = Driver()
+  first = driver.say(message_of("green tea from Japan"))
+  second = driver.say(message_of("in stock"))
+  run_for(edit driver, 330ms)
+  driver.silence()
+  Simulation.advance(fade_time)
+  expect Chip.is_silent() and driver.is_idle()
+
+  run_for(edit driver, 2s)
+  expect spelled(Simulation.take_heard()) == "green/"
+  expect events_of(edit driver) == [:spoken(first, 0), :canceled(first, 1), :canceled(second, 0)]
+}
+
+test "a late marker from canceled speech doesn't advance a newer message" {
+  Chip.report_delay = 500ms
+  var driver = Driver()
+  older = driver.say(message_of("a"))
+  for _ in 1..marker_count { driver.say(message_of("b")) }
+  run_for(edit driver, 300ms)
+  driver.silence()
+  expect events_of(edit driver).has(:canceled(older, 0))
+
+  // Its marker has the same tag as the first of the four that are on their way.
+  newer = driver.say(message_of("coffee"))
+  run_for(edit driver, 855ms)
+  expect spelled(Simulation.take_heard()) == "abbbcoffee" and driver.next_event() is none
+  run_for(edit driver, 5ms)
+  expect events_of(edit driver) == [:spoken(newer, 0), :finished(newer)]
+}
+
+test "pitch and speed are restored after every flush" {
+  voice = Voice { pitch: 3, speed: 15 }
+  var driver = Driver()
+  for _ in 0..10 {
+    driver.say(message_of("green tea", voice))
+    run_for(edit driver, 60ms)
+    driver.silence()
+  }
+
+  heard = Simulation.take_heard()
+  expect heard.size == 29 and heard.all(sound => sound.voice == voice)
 }

@@ -13,6 +13,13 @@ internal type Writer {
 
 internal fn Writer.new() -> Writer { Writer {} }
 
+// Silences the chip. It forgets its voice, so the next word's settings are written again.
+internal fn Writer.flush(edit self) {
+  Chip.flush()
+  @markers.note_flush()
+  @voice = Voice {}
+}
+
 // Writes as much of the job as the chip can take now, and returns the room that's left.
 internal fn Writer.write(edit self, edit job: Job, room: Room) -> Room {
   var left: Room = room
