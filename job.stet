@@ -1,12 +1,14 @@
 // A message that the driver has accepted, and how far it has got.
 
 import ./feed { Cursor }
+import ./markers { Era, Markers }
 import ./message { Message, MessageId }
 
 internal type Stage =
   | waiting
   | writing(Cursor)
-  | written  // All of it has been written, including its last marker.
+  | written           // All of it has been written, including its last marker.
+  | interrupted(Era)  // The flush that ended this era took it out of the chip.
 
 internal type Job {
   internal readonly id: MessageId,
@@ -20,6 +22,8 @@ internal fn Job.new(id: MessageId, take message: Message) -> Job { Job { id, mes
 
 internal fn Job.is_finished(self) -> Bool { @spoken == @message.words.size }
 
+internal fn Job.is_in_chip(self) -> Bool { @stage is :writing(_) | :written }
+
 // Records that the chip has spoken the first `words` words.
 internal fn Job.confirm(edit self, words: Size) {
   require @spoken < words <= @message.words.size
@@ -28,10 +32,12 @@ internal fn Job.confirm(edit self, words: Size) {
 }
 
 // Returns where to write from, or none if there's nothing to write now.
-internal fn Job.cursor(self) -> Cursor? {
+internal fn Job.cursor(self, markers: Markers) -> Cursor? {
   match @stage {
     :waiting => Cursor { words: @spoken }
     :writing(cursor) => cursor
     :written => none
+    // Until the chip acknowledges the flush, a late marker may still show that more was heard.
+    :interrupted(era) => if markers.is_settled(era) { Cursor { words: @spoken } } else { none }
   }
 }

@@ -16,9 +16,17 @@ pub type MessageId = message.MessageId
 pub type EmptyWord = message.EmptyWord
 pub type UnexpectedReport = markers.UnexpectedReport
 
+// A message interrupts those of a lower priority, which resume once it has ended. Messages of one
+// priority are spoken in the order that they were given.
+pub type Priority = low | normal | urgent
+
 pub type Event =
   // The chip has confirmed the word with this number. Each word is reported once, in order.
   | spoken(MessageId, Size)
+  // The message was taken out of the chip. Words that had been heard may still be reported.
+  | interrupted(MessageId)
+  // An interrupted message is going back into the chip, from the word with this number.
+  | resumed(MessageId, Size)
   // Every word has been spoken. It's the message's last event.
   | finished(MessageId)
   // The message was dropped after this many words had been confirmed. It's the message's last
@@ -27,7 +35,9 @@ pub type Event =
 
 // A chip needs one driver, which has to be the only one to use it from the time it's powered on.
 pub unique type Driver {
-  jobs: Deque<Job> = Deque(),
+  // One lane for each priority. Only the highest that has jobs is written to the chip, so an urgent
+  // message never has to be flushed to get rid of what's behind it.
+  lanes: [Deque<Job>; 3] = [Deque(), Deque(), Deque()],
   writer: Writer = Writer(),
   events: Deque<Event> = Deque(),
   next_id: Int = 0,
@@ -36,7 +46,11 @@ pub unique type Driver {
 pub fn Driver.new() -> Driver { Driver {} }
 
 // Queues a message, and starts on it if the chip has room.
-pub fn Driver.say(edit self, take words: Message) -> ignorable MessageId uses chip.Chip {
+pub fn Driver.say(
+  edit self,
+  take words: Message,
+  priority: Priority = :normal,
+) -> ignorable MessageId uses chip.Chip {
   id = MessageId(@next_id)
   @next_id += 1
   if words.word_count() == 0 {
@@ -44,7 +58,11 @@ pub fn Driver.say(edit self, take words: Message) -> ignorable MessageId uses ch
     return id
   }
 
-  @jobs.push_back(Job(id, words))
+  if @top_lane() is some(top) and top < Int(priority) and @lanes[top][0].is_in_chip() {
+    @interrupt(top)
+  }
+
+  @lanes[Int(priority)].push_back(Job(id, words))
   @refill()
   id
 }
@@ -53,7 +71,9 @@ pub fn Driver.say(edit self, take words: Message) -> ignorable MessageId uses ch
 pub fn Driver.silence(edit self) uses chip.Chip {
   // The flush comes first, so the time to silence doesn't depend on how much was waiting.
   @writer.flush()
-  while @jobs.pop_front() is some(job) { @events.push_back(:canceled(job.id, job.spoken)) }
+  for lane in reverse 0..@lanes.size {
+    while @lanes[lane].pop_front() is some(job) { @events.push_back(:canceled(job.id, job.spoken)) }
+  }
 }
 
 // Reads the chip's reports, and refills its queue. If it fails, the bad report has been dropped,
@@ -73,25 +93,43 @@ pub fn Driver.poll(edit self) fails UnexpectedReport uses chip.Chip {
 pub fn Driver.next_event(edit self) -> Event? { @events.pop_front() }
 
 // Whether every message has ended.
-pub fn Driver.is_idle(self) -> Bool { @jobs.is_empty() }
+pub fn Driver.is_idle(self) -> Bool { @top_lane() is none }
+
+fn Driver.top_lane(self) -> Size? { @lanes.find_last_where(lane => not lane.is_empty()) }
+
+// Flushes the chip, and leaves the lane's jobs to resume later.
+fn Driver.interrupt(edit self, lane: Size) {
+  era = @writer.markers.era
+  @writer.flush()
+  for at in 0..@lanes[lane].size {
+    edit job = @lanes[lane][at]
+    if not job.is_in_chip() { break }
+    job.stage = :interrupted(era)
+    @events.push_back(:interrupted(job.id))
+  }
+}
 
 fn Driver.confirm(edit self, mark: Mark) {
-  edit job = @jobs.first() else return
-  if job.id != mark.message { return }  // The marker is a late one, from a canceled message.
+  // A lane is spoken in order, so if the message isn't at the front of one, it has been canceled.
+  lane = @lanes.find_where(jobs => jobs.first()?.id == mark.message) else return
+  edit job = @lanes[lane][0]
   for word in job.spoken..mark.words { @events.push_back(:spoken(job.id, word)) }
   job.confirm(mark.words)
   if job.is_finished() {
     @events.push_back(:finished(job.id))
-    @jobs.pop_front()
+    @lanes[lane].pop_front()
   }
 }
 
+// Each job that's wholly written holds a marker, so this looks at only the first few.
 fn Driver.refill(edit self) {
-  if @jobs.is_empty() { return }
+  lane = @top_lane() else return
   var room = Chip.room()
-  for at in 0..@jobs.size {
-    edit job = @jobs[at]
+  for at in 0..@lanes[lane].size {
+    edit job = @lanes[lane][at]
+    was_interrupted = job.stage is :interrupted(_)
     room = @writer.write(edit job, room)
+    if was_interrupted and job.is_in_chip() { @events.push_back(:resumed(job.id, job.spoken)) }
     if job.stage is not :written { break }
   }
 }

@@ -23,7 +23,7 @@ internal fn Writer.flush(edit self) {
 // Writes as much of the job as the chip can take now, and returns the room that's left.
 internal fn Writer.write(edit self, edit job: Job, room: Room) -> Room {
   var left: Room = room
-  while job.cursor() is some(cursor) {
+  while job.cursor(@markers) is some(cursor) {
     match next_step(job.message, cursor, @voice, left, @markers.free) {
       :wait => break
       :marker => {
