@@ -76,6 +76,21 @@ pub fn Driver.silence(edit self) uses chip.Chip {
   }
 }
 
+// Cancels one message, and returns false if it had already ended. The chip can only drop its whole
+// queue, so any other message that's in there with it is interrupted and resumes.
+pub fn Driver.cancel(edit self, id: MessageId) -> ignorable Bool uses chip.Chip {
+  for lane in 0..@lanes.size {
+    at = find_job(@lanes[lane], id) else continue
+    job = @lanes[lane].remove(at)
+    if job.is_in_chip() { @interrupt(lane) }
+    @events.push_back(:canceled(id, job.spoken))
+    @refill()
+    return true
+  }
+
+  false
+}
+
 // Reads the chip's reports, and refills its queue. If it fails, the bad report has been dropped,
 // and the next call carries on.
 pub fn Driver.poll(edit self) fails UnexpectedReport uses chip.Chip {
@@ -94,6 +109,18 @@ pub fn Driver.next_event(edit self) -> Event? { @events.pop_front() }
 
 // Whether every message has ended.
 pub fn Driver.is_idle(self) -> Bool { @top_lane() is none }
+
+// A lane's ids go up, so this is a binary search.
+fn find_job(jobs: Deque<Job>, id: MessageId) -> Size? {
+  var low = 0, high = jobs.size
+  while low < high {
+    middle = (low + high) / 2
+    if jobs[middle].id == id { return middle }
+    if jobs[middle].id < id { low = middle + 1 } else { high = middle }
+  }
+
+  none
+}
 
 fn Driver.top_lane(self) -> Size? { @lanes.find_last_where(lane => not lane.is_empty()) }
 

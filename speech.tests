@@ -226,3 +226,45 @@ test "interruptions nest, and equals wait their turn" {
   run_for(edit driver, 2s)
   expect spelled(Simulation.take_heard()) == "h/t/STOPNOWteabagshint"
 }
+
+test "canceling the current message silences it, and the next one is spoken" {
+  var driver = Driver()
+  first = driver.say(message_of("organic jasmine blossom"))
+  driver.say(message_of("coffee"))
+  run_for(edit driver, 90ms)
+  expect driver.cancel(first) and not driver.cancel(first)
+  expect events_of(edit driver) == [:canceled(first, 0)]
+  run_for(edit driver, 2s)
+  expect spelled(Simulation.take_heard()) == "o/coffee"
+}
+
+test "canceling a message that isn't in the chip doesn't disturb the voice" {
+  var driver = Driver()
+  driver.say(message_of("organic jasmine"))
+  ids = ["alpha", "bravo", "delta"].map(text => driver.say(message_of(text)))
+  at = each(0..3)
+  expect driver.cancel(ids[at])
+  run_for(edit driver, 2s)
+  expect spelled(Simulation.take_heard())
+    == "organicjasmine" + ["bravodelta", "alphadelta", "alphabravo"][at]
+}
+
+test "canceling a message that shares the chip loses no word of the other" {
+  var driver = Driver()
+  driver.say(message_of("hot tea"))
+  second = driver.say(message_of("bags"))
+  run_for(edit driver, 270ms)
+  driver.cancel(second)
+  run_for(edit driver, 2s)
+  expect spelled(Simulation.take_heard()) == "hott/tea"
+}
+
+test "speech resumes at the right word when an announcement is canceled before any report" {
+  Chip.report_delay = 400ms
+  var driver = Driver()
+  driver.say(message_of("green tea"))
+  run_for(edit driver, 330ms)
+  driver.cancel(driver.say(message_of("STOP"), :urgent))
+  run_for(edit driver, 2s)
+  expect spelled(Simulation.take_heard()) == "green/tea"
+}
