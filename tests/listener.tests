@@ -1,0 +1,124 @@
+// A plain model of the shopper. It knows what was asked for, hears the speaker and reads the
+// events, and checks the rules in NOTES.md against those. It knows nothing about markers or the
+// queue.
+//
+// Every sound that may still be heard has a code of its own, so the listener can tell just which
+// one it's hearing.
+
+import speech { Event, MessageId, Priority }
+import speech/chip { Sound, Voice, queue_size }
+import speech/simulator { Heard, fade_time }
+
+pub data Word { sounds: List<Sound>, voice: Voice, continues_price: Bool }
+
+pub data Request {
+  id: MessageId,
+  priority: Priority,
+  words: List<Word>,
+  said_at: Duration,
+  // When its first sound has to begin, if nothing is in its way.
+  starts_by: Duration? = none,
+  // When each word was first heard to its end.
+  heard_at: List<Duration> = [],
+  // The word and the sound that come next, or none if speech has to start again.
+  next: (Size, Size)? = none,
+  reported: Size = 0,
+  is_canceled: Bool = false,
+  ended_at: Duration? = none,
+}
+
+pub data Listener {
+  // No report is quicker than this.
+  least_delay: Duration,
+  requests: List<Request> = [],
+  last_end: Duration = 0ms,
+}
+
+pub fn Listener.unended(self) -> List<Request> { @requests.filter(each => each.ended_at is none) }
+
+// Forgets the messages that can't be heard any more, and returns the codes that are left to use.
+pub fn Listener.unused_codes(edit self, now: Duration) -> List<Sound> {
+  @requests.retain(each => not (each.ended_at is some(end) and end + fade_time < now))
+  used = Set.of(@requests.flat_map(each => each.words.flat_map(word => word.sounds)))
+  List.filled_by(256, code => u8(code)).filter(code => not used.has(code))
+}
+
+// Notes that the shopper asked for a message to stop, and that the chip should know by `deadline`.
+pub fn Listener.cancel(edit self, id: MessageId, deadline: Duration) {
+  edit request = @requests.first_where(each => each.id == id) else panic("it was said")
+  request.is_canceled = true
+  request.ended_at = deadline
+}
+
+pub fn Listener.hear(edit self, heard: Heard) {
+  at = @requests.find_where(each => each.words.any(word => word.sounds.has(heard.sound)))
+    else panic("a sound was heard long after its message had ended")
+  @expect_turn(@requests[at], heard.start)
+
+  edit request = @requests[at]
+  word = request.words.find_where(each => each.sounds.has(heard.sound)) else panic("it was found")
+  sounds = copy request.words[word].sounds
+  sound = sounds.find(heard.sound) else panic("it was found")
+  expect heard.voice == request.words[word].voice
+  if request.ended_at is some(end) { expect request.is_canceled and heard.end <= end + fade_time }
+  if request.starts_by.take() is some(deadline) { expect heard.start <= deadline }
+  if sound > 0 and sounds.size <= queue_size { expect heard.start == @last_end }
+  @last_end = heard.end
+  if heard.is_cut {
+    request.next = none
+    return
+  }
+
+  if request.next is some(next) {
+    expect (word, sound) == next
+  } else {
+    // Nothing is skipped, nothing that was reported is repeated, and a price is never entered late.
+    expect word <= request.heard_at.size and word == request.reported
+    expect sound == 0 and not request.words[word].continues_price
+  }
+
+  is_word_over = sound + 1 == sounds.size
+  request.next = if is_word_over { (word + 1, 0) } else { (word, sound + 1) }
+  if is_word_over and word == request.heard_at.size { request.heard_at.push(heard.end) }
+}
+
+// Whatever is more urgent, or as urgent and older, has been heard in full or canceled.
+fn Listener.expect_turn(self, request: Request, start: Duration) {
+  for other in @requests {
+    is_ahead = (Int(other.priority), request.id) > (Int(request.priority), other.id)
+    is_live = other.said_at < start and not (other.ended_at is some(end) and end <= start)
+    if is_ahead and is_live { expect other.heard_at.size == other.words.size }
+  }
+}
+
+// Returns the message that the event canceled, if it did.
+pub fn Listener.read(edit self, event: Event, now: Duration) -> MessageId? {
+  id = match event {
+    :spoken(id, _) | :interrupted(id) | :resumed(id, _) | :finished(id) | :canceled(id, _) => id
+  }
+
+  edit request = @requests.first_where(each => each.id == id) else panic("its message had ended")
+  expect (request.ended_at is none) == (event is not :canceled(_, _))
+  match event {
+    :spoken(_, word) => {
+      expect word == request.reported and word < request.heard_at.size
+      expect request.heard_at[word] + @least_delay <= now
+      request.reported += 1
+    }
+    :interrupted(_) => {
+      request.next = none
+      request.starts_by = none
+    }
+    :resumed(_, word) => expect word == request.reported
+    :finished(_) => {
+      expect request.reported == request.words.size
+      request.ended_at = now
+    }
+    :canceled(_, count) => {
+      expect request.is_canceled and count == request.reported
+      return id
+    }
+  }
+
+  none
+}

@@ -1,0 +1,186 @@
+// Runs the driver through sessions of callers, keypresses, stalls and slow reports, with a
+// listener.
+
+import random
+import speech { Driver, Message, MessageId, Priority }
+import speech/chip { Chip, Sound, Voice, queue_size }
+import speech/simulator { SimulatedChip, Simulation, fade_time }
+import ./listener { Listener, Request, Word }
+
+type WordSize = Int where 1 <= it <= queue_size + 4
+type PriceSizes = List<WordSize> where 1 <= it.size <= 3
+type Part = word(WordSize) | price(PriceSizes) | voice(Voice)
+type Parts = List<Part> where it.size <= 12
+type CallMicros = Int where 0 <= it <= 500
+
+// The numbers of `poll`, `stall` and `slow_reports` are times, in units of 4 ms.
+type Action = say(Priority, Parts) | silence | cancel(u8) | poll(u8) | stall(u8) | slow_reports(u8)
+
+type Actions = List<Action> where it.size <= 30
+
+type Session { chip: SimulatedChip, call_time: Duration, driver: Driver, listener: Listener }
+
+fn Session.new(delay: Duration, call_time: Duration) -> Session {
+  chip = SimulatedChip(delay, call_time)
+  Session { chip, call_time, driver: Driver(), listener: Listener { least_delay: delay } }
+}
+
+// Passes on what has happened, and returns the messages that were reported as canceled.
+fn Session.observe(edit self) -> List<MessageId> {
+  heard = with Simulation = edit @chip { Simulation.take_heard() }
+  for sound in heard { @listener.hear(sound) }
+  var canceled = List<MessageId>()
+  while @driver.next_event() is some(event) {
+    if @listener.read(event, @chip.now) is some(id) { canceled.push(id) }
+  }
+
+  canceled
+}
+
+fn Session.wait_and_poll(edit self, time: Duration) {
+  with Chip, Simulation = edit @chip {
+    Simulation.advance(time)
+    @driver.poll()
+  }
+
+  expect @observe().is_empty()
+}
+
+fn take_codes(edit codes: List<Sound>, count: Size) -> List<Sound> {
+  codes.split_off(codes.size - count)
+}
+
+fn Session.say(edit self, priority: Priority, parts: [Part]) {
+  var codes = @listener.unused_codes(@chip.now), message = Message(), words = List<Word>()
+  for part in parts {
+    match part {
+      :voice(voice) => message.voice = voice
+      :word(size) => if size <= codes.size {
+        sounds = take_codes(edit codes, size)
+        message.add_word(sounds)
+        words.push(Word { sounds, voice: message.voice, continues_price: false })
+      }
+      :price(sizes) => if sizes.sum() <= codes.size {
+        price = sizes.map(size => take_codes(edit codes, size))
+        message.add_price(price.map(sounds => sounds[..]))
+        for at, sounds in price {
+          words.push(Word { sounds, voice: message.voice, continues_price: at > 0 })
+        }
+      }
+    }
+  }
+
+  // If nothing is ahead of it, and its first word fits beside two settings, it starts at once.
+  starts_now = @listener.unended().all(other => Int(other.priority) < Int(priority))
+    and words.first() is some(first)
+    and first.sounds.size <= queue_size - 2
+  starts_by = if starts_now { some(@chip.now + fade_time + @call_time * 5) } else { none }
+  id = with Chip = edit @chip { @driver.say(message, priority) }
+  @listener.requests.push(Request { id, priority, words, said_at: @chip.now, starts_by })
+  expect @observe().is_empty()
+}
+
+fn Session.silence(edit self) {
+  ids = @listener.unended().map(request => request.id)
+  for id in ids { @listener.cancel(id, @chip.now + @call_time) }
+  with Chip = edit @chip { @driver.silence() }
+  expect @observe().sorted() == ids
+}
+
+fn Session.cancel(edit self, choice: u8) {
+  unended = @listener.unended()
+  if unended.is_empty() { return }
+  id = unended[Int(choice) % unended.size].id
+  @listener.cancel(id, @chip.now + @call_time)
+  expect with Chip = edit @chip { @driver.cancel(id) }
+  expect @observe() == [id]
+}
+
+fn Session.act(edit self, action: Action) {
+  match action {
+    :say(priority, parts) => @say(priority, parts)
+    :silence => @silence()
+    :cancel(choice) => @cancel(choice)
+    :poll(time) => for _ in 0..time / 3 { @wait_and_poll(12ms) }
+    :stall(time) => @wait_and_poll(4ms * Int(time))
+    :slow_reports(time) => @chip.report_delay = @listener.least_delay + 4ms * Int(time)
+  }
+
+  expect @driver.is_idle() == @listener.unended().is_empty()
+}
+
+// Left alone, every message ends.
+fn Session.finish(edit self) {
+  deadline = @chip.now + 5m
+  while not @driver.is_idle() and @chip.now < deadline { @wait_and_poll(50ms) }
+  @wait_and_poll(5s)
+  expect @listener.unended().is_empty() and @chip.is_silent()
+}
+
+test "any session keeps the rules" (delay: u8, call: CallMicros, actions: Actions) {
+  var session = Session(1ms * Int(delay), 1us * call)
+  for action in actions { session.act(action) }
+  session.finish()
+}
+
+fn random_size(edit rng: random.Rng) -> WordSize {
+  longest = if rng.chance(0.1) { queue_size + 4 } else { 4 }
+  rng.between(1, longest)
+}
+
+fn random_part(edit rng: random.Rng) -> Part {
+  match rng.below(6) {
+    0 => :voice(Voice { pitch: u8(rng.below(16)), speed: u8(rng.between(8, 15)) })
+    1 => :price(List.filled_by(rng.between(1, 3), _ => random_size(edit rng)))
+    else => :word(random_size(edit rng))
+  }
+}
+
+fn random_action(edit rng: random.Rng) -> Action {
+  match rng.below(16) {
+    0..=4 =>
+      :say(Priority.all[rng.below(3)], List.filled_by(rng.below(9), _ => random_part(edit rng)))
+    5 => :silence
+    6 | 7 => :cancel(u8(rng.below(256)))
+    8 => :stall(u8(rng.below(256)))
+    9 => :slow_reports(u8(if rng.chance(0.5) { rng.below(256) } else { 0 }))
+    else => :poll(u8(rng.below(100)))
+  }
+}
+
+// Generated lists are short, and these go on long enough for every marker to be reused many times.
+test "a long session of constant interruptions keeps the rules" {
+  var rng = random.new(u64(each(0..12)))
+  var session = Session(1ms * rng.below(60), 1us * rng.below(500))
+  for _ in 0..600 { session.act(random_action(edit rng)) }
+  session.finish()
+}
+
+// A word that nearly fills the queue can't be written until the entries ahead of it have gone, and
+// may then start one poll late. Those sizes are in the sessions above.
+fn sounds_that_fit(size: WordSize) -> List<Sound> {
+  List.filled(if queue_size - 3 < size <= queue_size { queue_size - 3 } else { size }, u8(1))
+}
+
+test "a caller that polls on time hears no gap" (parts: Parts, delay: u8) {
+  var message = Message()
+  for part in parts {
+    match part {
+      :voice(voice) => message.voice = voice
+      :word(size) => message.add_word(sounds_that_fit(size))
+      :price(sizes) => message.add_price(sizes.map(sounds_that_fit).map(sounds => sounds[..]))
+    }
+  }
+
+  var driver = Driver()
+  with Chip, Simulation = SimulatedChip(4ms * Int(delay)) {
+    driver.say(message)
+    while not driver.is_idle() {
+      Simulation.advance(23ms)
+      driver.poll()
+    }
+
+    heard = Simulation.take_heard()
+    for at in 1..heard.size { expect heard[at].start == heard[at - 1].end }
+  }
+}
