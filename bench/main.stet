@@ -1,0 +1,83 @@
+// Times the driver and the simulated chip together, on far more speech than a shopper could hear.
+
+import speech { Driver, Message }
+import speech/chip { Chip, Voice }
+import speech/simulator { SimulatedChip, Simulation }
+
+const backlog = 1_000_000
+
+fn product(repeats: Size = 1) -> Message {
+  var message = Message(Voice { speed: 15 })
+  for _ in 0..repeats {
+    for word in "organic green tea in a tin".words() { message.add_word(word) }
+    message.add_price(["four", "ninety", "nine"])
+  }
+
+  message
+}
+
+// Returns the number of words that were reported as spoken.
+fn run_polls(edit driver: Driver, polls: Size, interval: Duration) -> Int {
+  var words = 0
+  for _ in 0..polls {
+    Simulation.advance(interval)
+    driver.poll()
+    while driver.next_event() is some(event) { words += Int(event is :spoken(_, _)) }
+  }
+
+  _ = Simulation.take_heard()
+  words
+}
+
+fn run_until_idle(edit driver: Driver) -> Int {
+  var words = 0
+  while not driver.is_idle() { words += run_polls(edit driver, 100, 100ms) }
+  words
+}
+
+fn skim_for_a_day(edit driver: Driver) -> Int {
+  var words = 0
+  for _ in 0..24 * 60 * 60 {
+    driver.say(product())
+    words += run_polls(edit driver, 60, 10ms)
+    driver.say(product(), :urgent)
+    words += run_polls(edit driver, 40, 10ms)
+    driver.silence()
+  }
+
+  words
+}
+
+fn report(what: Str, start: MonotonicTime) { Console.print("{what}: {Clock.monotonic() - start}") }
+
+fn main() {
+  with Chip, Simulation = SimulatedChip() {
+    var driver = Driver(), start = Clock.monotonic()
+    skimmed = skim_for_a_day(edit driver)
+    report("a day of 10 ms polls and two flushes a second, {skimmed} words", start)
+
+    start = Clock.monotonic()
+    driver.say(product(backlog))
+    report("one message of {run_until_idle(edit driver)} words", start)
+
+    start = Clock.monotonic()
+    ids = List.filled_by(backlog, _ => driver.say(product()))
+    report("queuing {backlog} messages", start)
+
+    start = Clock.monotonic()
+    for id in ids[..1000] { driver.cancel(id) }
+    report("canceling the current one, 1000 times", start)
+
+    start = Clock.monotonic()
+    driver.cancel(ids[backlog / 2])
+    report("canceling the middle one", start)
+
+    start = Clock.monotonic()
+    driver.say(product(), :urgent)
+    report("interrupting them", start)
+
+    start = Clock.monotonic()
+    driver.silence()
+    report("discarding them all, after the flush", start)
+  }
+}
