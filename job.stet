@@ -17,6 +17,7 @@ internal type Job {
   internal readonly spoken: Size = 0,
   internal stage: Stage = :waiting,
 }
+  claim @message.can_start_at(@spoken)
 
 internal fn Job.new(id: MessageId, take message: Message) -> Job { Job { id, message } }
 
@@ -26,13 +27,20 @@ internal fn Job.is_in_chip(self) -> Bool { @stage is :writing(_) | :written }
 
 // Records that the chip has spoken the first `words` words.
 internal fn Job.confirm(edit self, words: Size) {
-  require @spoken < words <= @message.words.size
+  require @spoken < words and @message.can_start_at(words)
 
   @spoken = words
 }
 
 // Returns where to write from, or none if there's nothing to write now.
 internal fn Job.cursor(self, markers: Markers) -> Cursor? {
+  // Speech starts again right after the last confirmed word, and never partway through a price.
+  claim if not @is_in_chip() and result is some(start) {
+    start.words == @spoken
+      and start.sounds == 0
+      and @message.words.get(start.words)?.role != :continues_price
+  }
+
   match @stage {
     :waiting => Cursor { words: @spoken }
     :writing(cursor) => cursor

@@ -31,12 +31,15 @@ internal type Markers {
   internal readonly free: MarkerCount = marker_count,
   next_tag: Tag = 0,
 }
+  claim @reported_era <= @era
 
 internal fn Markers.new() -> Markers { Markers {} }
 
 // Returns the tag to write. Markers come back in order, so going round the tags finds a free one.
 internal fn Markers.place(edit self, message: MessageId, words: Size) -> Tag {
   require @free > 0
+  claim @awaited.last() == Mark { era: @era, tag: result, message, words }
+  claim @era == old @era and @reported_era == old @reported_era
 
   tag = @next_tag
   @next_tag = (tag + 1) % marker_count
@@ -46,6 +49,8 @@ internal fn Markers.place(edit self, message: MessageId, words: Size) -> Tag {
 }
 
 internal fn Markers.note_flush(edit self) {
+  claim @era == old @era + 1 and @reported_era == old @reported_era
+
   @era += 1
   @free = marker_count
 }
@@ -58,6 +63,7 @@ internal fn Markers.receive_marker(edit self, tag: Tag) -> Mark fails Unexpected
   // A report that arrives ahead of a flush's acknowledgment is never taken for a marker that was
   // written after that flush.
   claim if succeeds { result.era == old @reported_era }
+  claim @era == old @era and @reported_era == old @reported_era
   claim succeeds
     == ((old @awaited).first() is some(due) and due.era == old @reported_era and due.tag == tag)
   claim if succeeds { (old @awaited).first() == result } else { identical(self, old self) }

@@ -64,6 +64,11 @@ fn Message.append(edit self, sounds: [Sound], role: Role) {
   @words.push(Word { start, end: @sounds.size, voice: @voice, role })
 }
 
+// Whether this many words can be left out without splitting a price.
+internal fn Message.can_start_at(self, word: Size) -> Bool {
+  word == @words.size or (word < @words.size and @words[word].role is not :continues_price)
+}
+
 // Returns what comes after the first `count` words.
 internal fn Message.boundary_after(self, count: Size) -> Boundary {
   require 1 <= count <= @words.size

@@ -50,7 +50,9 @@ pub fn Driver.say(
   edit self,
   take words: Message,
   priority: Priority = :normal,
-) -> ignorable MessageId uses chip.Chip {
+) -> ignorable MessageId uses Chip {
+  claim never uses Driver.confirm
+
   id = MessageId(@next_id)
   @next_id += 1
   if words.word_count() == 0 {
@@ -68,7 +70,12 @@ pub fn Driver.say(
 }
 
 // Stops the voice and cancels every message. Call it on a keypress.
-pub fn Driver.silence(edit self) uses chip.Chip {
+pub fn Driver.silence(edit self) uses Chip {
+  claim Chip.flush.calls.size == 1
+  claim never uses Chip except [Chip.flush]
+  claim never uses Driver.confirm
+  claim every lane in @lanes { lane.is_empty() }
+
   // The flush comes first, so the time to silence doesn't depend on how much was waiting.
   @writer.flush()
   for lane in reverse 0..@lanes.size {
@@ -78,7 +85,9 @@ pub fn Driver.silence(edit self) uses chip.Chip {
 
 // Cancels one message, and returns false if it had already ended. The chip can only drop its whole
 // queue, so any other message that's in there with it is interrupted and resumes.
-pub fn Driver.cancel(edit self, id: MessageId) -> ignorable Bool uses chip.Chip {
+pub fn Driver.cancel(edit self, id: MessageId) -> ignorable Bool uses Chip {
+  claim never uses Driver.confirm
+
   for lane in 0..@lanes.size {
     at = find_job(@lanes[lane], id) else continue
     job = @lanes[lane].remove(at)
@@ -93,7 +102,12 @@ pub fn Driver.cancel(edit self, id: MessageId) -> ignorable Bool uses chip.Chip 
 
 // Reads the chip's reports, and refills its queue. If it fails, the bad report has been dropped,
 // and the next call carries on.
-pub fn Driver.poll(edit self) fails UnexpectedReport uses chip.Chip {
+pub fn Driver.poll(edit self) fails UnexpectedReport uses Chip {
+  // Words are only confirmed by a marker that the chip has just reported.
+  claim before Driver.confirm(_, mark) {
+    last Chip.next_report returned some(:marker(tag)) and tag == mark.tag
+  }
+
   while Chip.next_report() is some(report) {
     match report {
       :marker(tag) => @confirm(@writer.markers.receive_marker(tag))
@@ -137,6 +151,9 @@ fn Driver.interrupt(edit self, lane: Size) {
 }
 
 fn Driver.confirm(edit self, mark: Mark) {
+  // A marker advances no message but its own.
+  claim before Job.confirm(job, words) { job.id == mark.message and words == mark.words }
+
   // A lane is spoken in order, so if the message isn't at the front of one, it has been canceled.
   lane = @lanes.find_where(jobs => jobs.first()?.id == mark.message) else return
   edit job = @lanes[lane][0]
@@ -150,6 +167,11 @@ fn Driver.confirm(edit self, mark: Mark) {
 
 // Each job that's wholly written holds a marker, so this looks at only the first few.
 fn Driver.refill(edit self) {
+  // The chip's queue never overflows.
+  claim before Chip.write(_) {
+    last Chip.room returned room and Chip.write.calls.size < room
+  }
+
   lane = @top_lane() else return
   var room = Chip.room()
   for at in 0..@lanes[lane].size {

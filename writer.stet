@@ -15,6 +15,8 @@ internal fn Writer.new() -> Writer { Writer {} }
 
 // Silences the chip. It forgets its voice, so the next word's settings are written again.
 internal fn Writer.flush(edit self) {
+  claim Chip.flush.calls.size == 1 and @markers.era == old @markers.era + 1
+
   Chip.flush()
   @markers.note_flush()
   @voice = Voice {}
@@ -22,8 +24,14 @@ internal fn Writer.flush(edit self) {
 
 // Writes as much of the job as the chip can take now, and returns the room that's left.
 internal fn Writer.write(edit self, edit job: Job, room: Room) -> Room {
+  claim before Chip.write(_) { Chip.write.calls.size < room }
+  claim Chip.write.calls.size == room - result
+  claim job.spoken == old job.spoken
+
   var left: Room = room
   while job.cursor(@markers) is some(cursor) {
+    invariant Chip.write.calls.size == room - left and job.spoken == old job.spoken
+
     match next_step(job.message, cursor, @voice, left, @markers.free) {
       :wait => break
       :marker => {
