@@ -51,7 +51,7 @@ pub fn Driver.say(
   take words: Message,
   priority: Priority = :normal,
 ) -> ignorable MessageId uses Chip {
-  claim never uses Driver.confirm
+  claim never uses Job.confirm
 
   id = MessageId(@next_id)
   @next_id += 1
@@ -73,7 +73,7 @@ pub fn Driver.say(
 pub fn Driver.silence(edit self) uses Chip {
   claim Chip.flush.calls.size == 1
   claim never uses Chip except [Chip.flush]
-  claim never uses Driver.confirm
+  claim never uses Job.confirm
   claim every lane in @lanes { lane.is_empty() }
 
   // The flush comes first, so the time to silence doesn't depend on how much was waiting.
@@ -86,7 +86,7 @@ pub fn Driver.silence(edit self) uses Chip {
 // Cancels one message, and returns false if it had already ended. The chip can only drop its whole
 // queue, so any other message that's in there with it is interrupted and resumes.
 pub fn Driver.cancel(edit self, id: MessageId) -> ignorable Bool uses Chip {
-  claim never uses Driver.confirm
+  claim never uses Job.confirm
 
   for lane in 0..@lanes.size {
     at = find_job(@lanes[lane], id) else continue
@@ -104,6 +104,7 @@ pub fn Driver.cancel(edit self, id: MessageId) -> ignorable Bool uses Chip {
 // and the next call carries on.
 pub fn Driver.poll(edit self) fails UnexpectedReport uses Chip {
   // Words are only confirmed by a marker that the chip has just reported.
+  claim never uses Job.confirm except [Driver.confirm]
   claim before Driver.confirm(_, mark) {
     last Chip.next_report returned some(:marker(tag)) and tag == mark.tag
   }
