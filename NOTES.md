@@ -15,3 +15,13 @@ SPEC.md names no real chip and leaves these open. Each says what the driver does
 5. I hear each word in one piece, at the pitch and speed that were asked for, even after a flush.
 6. An urgent announcement never waits for less urgent speech.
 7. Every message ends exactly once, as finished or as canceled.
+
+## Other rules
+- A word with no sounds is refused with `EmptyWord`. A message with no words finishes at once, and interrupts nothing.
+- A price's words are reported together, once the last has been confirmed.
+- A canceled message's count of words is what had been confirmed by then. A few more may have been heard, and are never reported.
+- Canceling a message that's in the chip flushes it, so another message that's in there with it goes back to its last confirmed word.
+- Less urgent speech starts or resumes only once the more urgent has been confirmed or canceled, so there's a pause of one report's delay after an announcement.
+- A message that has been written waits for a free marker before the next one follows it.
+- A word of 14 to 16 sounds nearly fills the queue, so it may start one poll late.
+- A report that isn't due makes `poll` fail with `UnexpectedReport`, and is dropped.
