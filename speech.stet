@@ -77,10 +77,12 @@ pub fn Driver.silence(edit self) uses Chip {
   claim every lane in @lanes { lane.is_empty() }
 
   // The flush comes first, so the time to silence doesn't depend on how much was waiting.
-  @writer.flush()
-  for lane in reverse 0..@lanes.size {
-    while @lanes[lane].pop_front() is some(job) { @events.push_back(:canceled(job.id, job.spoken)) }
+  claim before Driver.cancel_all(driver) {
+    Chip.flush called and identical(driver.lanes, old @lanes)
   }
+
+  @writer.flush()
+  @cancel_all()
 }
 
 // Cancels one message, and returns false if it had already ended. The chip can only drop its whole
@@ -138,6 +140,12 @@ fn find_job(jobs: Deque<Job>, id: MessageId) -> Size? {
 }
 
 fn Driver.top_lane(self) -> Size? { @lanes.find_last_where(lane => not lane.is_empty()) }
+
+fn Driver.cancel_all(edit self) {
+  for lane in reverse 0..@lanes.size {
+    while @lanes[lane].pop_front() is some(job) { @events.push_back(:canceled(job.id, job.spoken)) }
+  }
+}
 
 // Flushes the chip, and leaves the lane's jobs to resume later.
 fn Driver.interrupt(edit self, lane: Size) {

@@ -1,0 +1,67 @@
+// Times how long each way of stopping the voice takes to reach the chip, with a million messages
+// waiting. Tests can't see that, since their clock stands still while the driver works.
+
+import speech { Driver, Message, MessageId }
+import speech/chip { Chip, Entry, Report, Room, queue_size }
+
+const backlog = 1_000_000
+
+// A flush is reached in microseconds, and any pass over the backlog takes milliseconds.
+const limit = 500us
+
+// The best of these counts, since a busy machine can hold up any one of them.
+const trials = 5
+
+type Stop = silence | cancel | announce
+
+data TooSlow { stop: Stop, delay: Duration }
+
+// A chip that's stuck on its first sounds, and notes when it's flushed.
+type TimedChip { queued: Room = 0, flushed_at: MonotonicTime? = none }
+
+TimedChip is Chip {
+  fn room(self) -> Room { queue_size - @queued }
+  fn write(edit self, _entry: Entry) { @queued += 1 }
+  fn next_report(self) -> Report? { none }
+
+  fn flush(edit self) {
+    @flushed_at = Clock.monotonic()
+    @queued = 0
+  }
+}
+
+fn tea() -> Message {
+  var message = Message()
+  message.add_word("tea")
+  message
+}
+
+fn time_to_flush(stop: Stop) -> Duration {
+  var chip = TimedChip {}, driver = Driver()
+  start = with Chip = edit chip {
+    current = driver.say(tea())
+    for _ in 0..backlog { driver.say(tea()) }
+    pressed = Clock.monotonic()
+    match stop {
+      :silence => driver.silence()
+      :cancel => driver.cancel(current)
+      :announce => driver.say(tea(), :urgent)
+    }
+
+    pressed
+  }
+
+  (chip.flushed_at else panic("the chip wasn't flushed")) - start
+}
+
+fn main() {
+  for stop in Stop.all {
+    var delay = time_to_flush(stop)
+    for _ in 1..trials {
+      if delay > limit { delay = min(delay, time_to_flush(stop)) }
+    }
+
+    Console.print("{stop.name} reached the chip in {delay}")
+    if delay > limit { fail TooSlow { stop, delay } }
+  }
+}
