@@ -23,6 +23,35 @@ pub type Message {
 }
   claim every word in @words { word.end <= @sounds.size }
   claim if @words.size > 0 { @words[0].role is not :continues_price }
+  // The words share out the sounds in order, with none left over.
+  claim every at, word in @words { word.start == sounds_in(@words, at) }
+  claim sounds_in(@words, @words.size) == @sounds.size
+
+// The number of sounds in the first `count` words.
+internal spec fn sounds_in(words: [Word], count: Int) -> Int { words.get(count - 1)?.end else 0 }
+
+// Whether the word with this number is just what a caller asked for.
+spec fn Message.has_word(self, at: Int, sounds: [Sound], voice: Voice, role: Role) -> Bool {
+  @words.get(at) is some(word)
+    and @sounds[word.start..word.end] == sounds
+    and word.voice == voice
+    and word.role == role
+}
+
+// Whether a price has these words, and can only be entered at the one numbered `first`.
+spec fn Message.has_price(self, first: Int, words: [[Sound]]) -> Bool {
+  every at, sounds in words {
+    @has_word(first + at, sounds, @voice, if at == 0 { :starts_price } else { :continues_price })
+  }
+}
+
+// Whether `earlier` has only been added to, by this many words.
+spec fn Message.extends(self, earlier: Message, count: Int) -> Bool {
+  @words.size == earlier.words.size + count
+    and earlier.words.is_prefix_of(@words)
+    and earlier.sounds.is_prefix_of(@sounds)
+    and @voice == earlier.voice
+}
 
 // A word has no sounds, so the chip could never confirm that it had spoken it.
 pub data EmptyWord {}
@@ -38,6 +67,9 @@ pub fn Message.word_count(self) -> Size { @words.size }
 pub fn Message.add_word(edit self, sounds: [Sound]) fails EmptyWord {
   claim fails == sounds.is_empty()
   claim if fails { identical(self, old self) }
+  claim if succeeds {
+    @extends(old self, 1) and @has_word(old @words.size, sounds, @voice, :plain)
+  }
 
   if sounds.is_empty() { fail EmptyWord {} }
   @append(sounds, :plain)
@@ -48,9 +80,14 @@ pub fn Message.add_word(edit self, sounds: [Sound]) fails EmptyWord {
 pub fn Message.add_price(edit self, words: [[Sound]]) fails EmptyWord {
   claim fails == words.any(sounds => sounds.is_empty())
   claim if fails { identical(self, old self) }
+  claim if succeeds {
+    @extends(old self, words.size) and @has_price(old @words.size, words)
+  }
 
   if words.any(sounds => sounds.is_empty()) { fail EmptyWord {} }
   for at, sounds in words {
+    invariant @extends(old self, at) and @has_price(old @words.size, words[..at])
+
     @append(sounds, if at == 0 { :starts_price } else { :continues_price })
   }
 }
