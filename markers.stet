@@ -25,21 +25,41 @@ internal type Markers {
   // The era of what's written now.
   internal readonly era: Era = 0,
   // The era of the next report.
-  reported_era: Era = 0,
+  internal readonly reported_era: Era = 0,
   // The markers that may still be reported, oldest first.
-  awaited: Deque<Mark> = Deque(),
+  internal readonly awaited: Deque<Mark> = Deque(),
   internal readonly free: MarkerCount = marker_count,
   next_tag: Tag = 0,
 }
   claim @reported_era <= @era
+  // No marker is left behind from an era that's over, where it would hold up the others.
+  claim every mark in @awaited { @reported_era <= mark.era <= @era }
+  claim is_oldest_first(@awaited.items())
+  // The markers that aren't free are those of this era, and their tags lead up to the next one.
+  claim marker_count - @free <= @awaited.size
+  claim every at, mark in @awaited {
+    age = @awaited.size - at
+    (mark.era == @era) == (age <= marker_count - @free)
+      and (mark.era < @era or (mark.tag + age) % marker_count == @next_tag)
+  }
+
+spec fn is_oldest_first(marks: [Mark]) -> Bool {
+  every later in 0..marks.size {
+    every at in 0..later { marks[at].era <= marks[later].era }
+  }
+}
 
 internal fn Markers.new() -> Markers { Markers {} }
 
 // Returns the tag to write. Markers come back in order, so going round the tags finds a free one.
 internal fn Markers.place(edit self, message: MessageId, words: Size) -> Tag {
   require @free > 0
-  claim @awaited.last() == Mark { era: @era, tag: result, message, words }
+  claim @awaited.items()
+    == (old @awaited).items() + [Mark { era: @era, tag: result, message, words }]
   claim @era == old @era and @reported_era == old @reported_era
+
+  // A tag isn't used again until it has been reported or flushed.
+  claim every mark in old @awaited { mark.era < @era or mark.tag != result }
 
   tag = @next_tag
   @next_tag = (tag + 1) % marker_count
@@ -50,6 +70,7 @@ internal fn Markers.place(edit self, message: MessageId, words: Size) -> Tag {
 
 internal fn Markers.note_flush(edit self) {
   claim @era == old @era + 1 and @reported_era == old @reported_era
+  claim identical(@awaited, old @awaited)
 
   @era += 1
   @free = marker_count
@@ -66,7 +87,8 @@ internal fn Markers.receive_marker(edit self, tag: Tag) -> Mark fails Unexpected
   claim @era == old @era and @reported_era == old @reported_era
   claim succeeds
     == ((old @awaited).first() is some(due) and due.era == old @reported_era and due.tag == tag)
-  claim if succeeds { (old @awaited).first() == result } else { identical(self, old self) }
+  claim if succeeds { (old @awaited).items() == [result] + @awaited.items() }
+  claim if fails { identical(self, old self) }
 
   if not (@awaited.first() is some(due) and due.era == @reported_era and due.tag == tag) {
     fail UnexpectedReport { report: :marker(tag) }
@@ -81,8 +103,23 @@ internal fn Markers.receive_marker(edit self, tag: Tag) -> Mark fails Unexpected
 internal fn Markers.receive_flushed(edit self) fails UnexpectedReport {
   claim fails == (old @reported_era == old @era)
   claim if succeeds { @reported_era == old @reported_era + 1 } else { identical(self, old self) }
+  claim @era == old @era
+
+  // It forgets no marker that was written after the flush.
+  claim lacks_only(@awaited.items(), (old @awaited).items(), old @reported_era)
 
   if @reported_era == @era { fail UnexpectedReport { report: :flushed } }
-  while @awaited.first()?.era == @reported_era { @awaited.pop_front() }
+  while @awaited.first()?.era == @reported_era {
+    invariant lacks_only(@awaited.items(), (old @awaited).items(), @reported_era)
+
+    @awaited.pop_front()
+  }
+
   @reported_era += 1
+}
+
+// Whether `kept` is `marks` without the first few, which are all from this era.
+spec fn lacks_only(kept: [Mark], marks: [Mark], era: Era) -> Bool {
+  dropped = marks.size - kept.size
+  dropped >= 0 and kept == marks[dropped..] and marks[..dropped].all(mark => mark.era == era)
 }
