@@ -88,6 +88,13 @@ internal fn Cursor.is_unfinished(self, message: Message) -> Bool {
   message.words.get(@words) is some(word) and @sounds < word.end - word.start
 }
 
+// Whether writing may stop here for a while. That's never inside a word that fits the queue.
+internal spec fn Cursor.is_resting_place(self, message: Message) -> Bool {
+  @is_unfinished(message)
+    and (@sounds == 0
+      or (message.words.get(@words) is some(word) and word.end - word.start > queue_size))
+}
+
 // Moves past some sounds of the current word.
 internal fn Cursor.after_sounds(self, message: Message, count: Size) -> Cursor {
   word = message.words[@words]

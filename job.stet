@@ -2,7 +2,7 @@
 
 import ./feed { Cursor }
 import ./markers { Era, Markers }
-import ./message { Message, MessageId }
+import ./message { Message, MessageId, sounds_in }
 
 internal type Stage =
   | waiting
@@ -15,15 +15,43 @@ internal type Job {
   internal readonly message: Message,
   // The number of words that the chip has confirmed.
   internal readonly spoken: Size = 0,
-  internal stage: Stage = :waiting,
+  internal readonly stage: Stage = :waiting,
 }
   claim @message.can_start_at(@spoken)
+  claim if @stage is :writing(cursor) { cursor.is_resting_place(@message) }
 
 internal fn Job.new(id: MessageId, take message: Message) -> Job { Job { id, message } }
 
 internal fn Job.is_finished(self) -> Bool { @spoken == @message.words.size }
 
 internal fn Job.is_in_chip(self) -> Bool { @stage is :writing(_) | :written }
+
+// The number of the message's sounds that have been confirmed, or written since the last flush.
+internal spec fn Job.sounds_done(self) -> Int {
+  match @stage {
+    :waiting | :interrupted(_) => sounds_in(@message.words, @spoken)
+    :writing(cursor) => sounds_in(@message.words, cursor.words) + cursor.sounds
+    :written => @message.sounds.size
+  }
+}
+
+// Whether the two differ in nothing but their stage.
+internal spec fn Job.matches(self, other: Job) -> Bool {
+  @id == other.id and @spoken == other.spoken and identical(@message, other.message)
+}
+
+// Records that the message has been written up to the cursor.
+internal fn Job.advance(edit self, cursor: Cursor) {
+  proved require cursor.is_resting_place(@message)
+
+  @stage = :writing(cursor)
+}
+
+// Records that the message's last marker has been written.
+internal fn Job.finish_writing(edit self) { @stage = :written }
+
+// Records that the flush which ended this era took the message out of the chip.
+internal fn Job.interrupt(edit self, era: Era) { @stage = :interrupted(era) }
 
 // Records that the chip has spoken the first `words` words.
 internal fn Job.confirm(edit self, words: Size) {
@@ -40,6 +68,10 @@ internal fn Job.cursor(self, markers: Markers) -> Cursor? {
       and start.sounds == 0
       and @message.words.get(start.words)?.role != :continues_price
   }
+
+  // It only waits for the chip's word on how much was heard.
+  claim (result is none)
+    == (@stage is :written or (@stage is :interrupted(era) and era >= markers.reported_era))
 
   match @stage {
     :waiting => Cursor { words: @spoken }

@@ -7,9 +7,16 @@ pub module
 
 import ./chip { Chip }
 import ./job { Job }
-import ./markers { Mark }
+import ./markers { Mark, Markers }
 import ./message
 import ./writer { Writer }
+
+// These are the only ways to reach the chip's queue, or to move a message's place in it.
+claim never uses Chip.write except [Writer.write]
+claim never uses Markers.place except [Writer.write]
+claim never uses Job.advance except [Writer.write]
+claim never uses Job.finish_writing except [Writer.write]
+claim never uses Chip.flush except [Writer.flush]
 
 pub type Message = message.Message
 pub type MessageId = message.MessageId
@@ -154,7 +161,7 @@ fn Driver.interrupt(edit self, lane: Size) {
   for at in 0..@lanes[lane].size {
     edit job = @lanes[lane][at]
     if not job.is_in_chip() { break }
-    job.stage = :interrupted(era)
+    job.interrupt(era)
     @events.push_back(:interrupted(job.id))
   }
 }

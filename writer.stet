@@ -1,9 +1,10 @@
 // Writes to the chip, and remembers the state that those writes leave it in.
 
-import ./chip { Chip, Room, Voice }
+import ./chip { Chip, Room, Sound, Voice, queue_size }
 import ./feed { Cursor, next_step }
 import ./job { Job }
 import ./markers { Markers }
+import ./message { Message, sounds_in }
 
 internal type Writer {
   internal markers: Markers = Markers(),
@@ -11,11 +12,16 @@ internal type Writer {
   voice: Voice = Voice {},
 }
 
-internal fn Writer.new() -> Writer { Writer {} }
+internal fn Writer.new() -> Writer {
+  claim result.voice == Voice {}
+
+  Writer {}
+}
 
 // Silences the chip. It forgets its voice, so the next word's settings are written again.
 internal fn Writer.flush(edit self) {
   claim Chip.flush.calls.size == 1 and @markers.era == old @markers.era + 1
+  claim @voice == Voice {}
 
   Chip.flush()
   @markers.note_flush()
@@ -26,40 +32,126 @@ internal fn Writer.flush(edit self) {
 internal fn Writer.write(edit self, edit job: Job, room: Room) -> Room {
   claim before Chip.write(_) { Chip.write.calls.size < room }
   claim Chip.write.calls.size == room - result
-  claim job.spoken == old job.spoken
+  claim job.matches(old job)
+
+  // The message's sounds are written in order from where the job had got to, each in its word's
+  // voice, and the job moves on by just those.
+  claim before Chip.write(entry) {
+    if entry is :sound(sound) {
+      has_sound(
+        (old job).message,
+        (old job).sounds_done() + sounds_written(),
+        sound,
+        voice_after(old @voice, Chip.write.calls),
+      )
+    }
+  }
+
+  claim job.sounds_done() == (old job).sounds_done() + sounds_written()
+  claim @voice == voice_after(old @voice, Chip.write.calls)
+
+  // A marker stands for just the words whose sounds are ahead of it, and never for part of a price.
+  claim before Markers.place(_, id, words) {
+    id == (old job).id
+      and words > 0
+      and (old job).message.can_start_at(words)
+      and sounds_in((old job).message.words, words) == (old job).sounds_done() + sounds_written()
+  }
+
+  // Each marker that's recorded is the next thing to be written, and no other marker is written.
+  claim before Chip.write(entry) {
+    if entry is :marker(tag) {
+      Markers.place.calls.size == markers_written() + 1
+        and last Markers.place returned placed
+        and placed == tag
+    } else {
+      Markers.place.calls.size == markers_written()
+    }
+  }
+
+  claim Markers.place.calls.size == markers_written()
+
+  // A message isn't done with until it has a marker at its end.
+  claim if job.stage is :written and old job.stage is not :written {
+    last Markers.place(_, _, words) returned _ and words == job.message.words.size
+  }
+
+  // An empty queue is given something, unless the job is waiting for a report.
+  claim if room == queue_size
+      and old @markers.free > 0
+      and (old job).cursor(old @markers) is not none {
+    result < room
+  }
 
   var left: Room = room
   while job.cursor(@markers) is some(cursor) {
-    invariant Chip.write.calls.size == room - left and job.spoken == old job.spoken
+    invariant Chip.write.calls.size == room - left and job.matches(old job)
+    invariant job.sounds_done() == (old job).sounds_done() + sounds_written()
+    invariant @voice == voice_after(old @voice, Chip.write.calls)
+    invariant Markers.place.calls.size == markers_written()
+    invariant if left == room { identical(job, old job) and identical(self, old self) }
+    invariant if job.stage is :written and old job.stage is not :written {
+      last Markers.place(_, _, words) returned _ and words == job.message.words.size
+    }
 
     match next_step(job.message, cursor, @voice, left, @markers.free) {
       :wait => break
       :marker => {
         Chip.write(:marker(@markers.place(job.id, cursor.words)))
         is_last = cursor.words == job.message.words.size
-        job.stage = if is_last { :written } else { :writing(Cursor { words: cursor.words }) }
+        if is_last { job.finish_writing() } else { job.advance(Cursor { words: cursor.words }) }
         left -= 1
       }
       :pitch(pitch) => {
         Chip.write(:pitch(pitch))
         @voice.pitch = pitch
-        job.stage = :writing(cursor)
+        job.advance(cursor)
         left -= 1
       }
       :speed(speed) => {
         Chip.write(:speed(speed))
         @voice.speed = speed
-        job.stage = :writing(cursor)
+        job.advance(cursor)
         left -= 1
       }
       :sounds(count) => {
         start = job.message.words[cursor.words].start + cursor.sounds
-        for sound in job.message.sounds[start..start + count] { Chip.write(:sound(sound)) }
-        job.stage = :writing(cursor.after_sounds(job.message, count))
+        for at, sound in job.message.sounds[start..start + count] {
+          invariant start + at == (old job).sounds_done() + sounds_written()
+          invariant @voice == voice_after(old @voice, Chip.write.calls)
+          invariant Markers.place.calls.size == markers_written()
+
+          Chip.write(:sound(sound))
+        }
+
+        job.advance(cursor.after_sounds(job.message, count))
         left -= count
       }
     }
   }
 
   left
+}
+
+spec fn sounds_written() -> Int { Chip.write.calls.count(call => call.args.entry is :sound(_)) }
+
+spec fn markers_written() -> Int {
+  Chip.write.calls.count(call => call.args.entry is :marker(_))
+}
+
+// The voice that a chip is left in by these writes.
+spec fn voice_after(start: Voice, writes: [CallOf<Chip.write>]) -> Voice {
+  latest = writes.last() else return start
+  voice = voice_after(start, writes[..writes.size - 1])
+  match latest.args.entry {
+    :pitch(pitch) => Voice { ..voice, pitch }
+    :speed(speed) => Voice { ..voice, speed }
+    :sound(_) | :marker(_) => voice
+  }
+}
+
+// Whether the message has this sound at that position, in a word that has this voice.
+spec fn has_sound(message: Message, at: Int, sound: Sound, voice: Voice) -> Bool {
+  message.sounds.get(at) == sound
+    and any word in message.words { word.start <= at < word.end and word.voice == voice }
 }
