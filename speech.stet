@@ -7,6 +7,7 @@ pub module
 
 import ./chip { Chip }
 import ./job { Job }
+import ./lane { are_same_jobs, has_rising_ids, share_no_id }
 import ./markers { Mark, Markers }
 import ./message
 import ./writer { Writer }
@@ -49,6 +50,13 @@ pub unique type Driver {
   events: Deque<Event> = Deque(),
   next_id: Int = 0,
 }
+  // No id is used twice, so a marker can only ever name the message that it was written for.
+  claim @next_id >= 0
+  claim every lane in @lanes { has_rising_ids(lane.items(), @next_id) }
+  claim share_no_id(@lanes[0].items(), @lanes[1].items())
+    and share_no_id(@lanes[0].items(), @lanes[2].items())
+    and share_no_id(@lanes[1].items(), @lanes[2].items())
+  claim every method { @next_id >= old @next_id }
 
 pub fn Driver.new() -> Driver { Driver {} }
 
@@ -59,6 +67,7 @@ pub fn Driver.say(
   priority: Priority = :normal,
 ) -> ignorable MessageId uses Chip {
   claim never uses Job.confirm
+  claim Int(result) == old @next_id and @next_id == old @next_id + 1
 
   id = MessageId(@next_id)
   @next_id += 1
@@ -96,6 +105,7 @@ pub fn Driver.silence(edit self) uses Chip {
 // queue, so any other message that's in there with it is interrupted and resumes.
 pub fn Driver.cancel(edit self, id: MessageId) -> ignorable Bool uses Chip {
   claim never uses Job.confirm
+  claim result == (old self).has_job(id) and not @has_job(id)
 
   for lane in 0..@lanes.size {
     at = find_job(@lanes[lane], id) else continue
@@ -136,8 +146,17 @@ pub fn Driver.is_idle(self) -> Bool { @top_lane() is none }
 
 // A lane's ids go up, so this is a binary search.
 fn find_job(jobs: Deque<Job>, id: MessageId) -> Size? {
+  proved require has_rising_ids(jobs.items(), Int.max_value())
+  claim if result is some(at) {
+    jobs.get(at)?.id == id
+  } else {
+    every job in jobs { job.id != id }
+  }
+
   var low = 0, high = jobs.size
   while low < high {
+    invariant every at, job in jobs { low <= at < high or job.id != id }
+
     middle = (low + high) / 2
     if jobs[middle].id == id { return middle }
     if jobs[middle].id < id { low = middle + 1 } else { high = middle }
@@ -156,9 +175,13 @@ fn Driver.cancel_all(edit self) {
 
 // Flushes the chip, and leaves the lane's jobs to resume later.
 fn Driver.interrupt(edit self, lane: Size) {
+  claim @has_same_jobs(old self)
+
   era = @writer.markers.era
   @writer.flush()
   for at in 0..@lanes[lane].size {
+    invariant @has_same_jobs(old self)
+
     edit job = @lanes[lane][at]
     if not job.is_in_chip() { break }
     job.interrupt(era)
@@ -188,13 +211,30 @@ fn Driver.refill(edit self) {
     last Chip.room returned room and Chip.write.calls.size < room
   }
 
+  claim @has_same_jobs(old self)
+
   lane = @top_lane() else return
   var room = Chip.room()
   for at in 0..@lanes[lane].size {
+    invariant @has_same_jobs(old self)
+
     edit job = @lanes[lane][at]
     was_interrupted = job.stage is :interrupted(_)
     room = @writer.write(edit job, room)
     if was_interrupted and job.is_in_chip() { @events.push_back(:resumed(job.id, job.spoken)) }
     if job.stage is not :written { break }
+  }
+}
+
+// Whether the same messages are waiting, with the same words confirmed.
+spec fn Driver.has_same_jobs(self, other: Driver) -> Bool {
+  @next_id == other.next_id and every lane in 0..3 {
+    are_same_jobs(@lanes[lane].items(), other.lanes[lane].items())
+  }
+}
+
+spec fn Driver.has_job(self, id: MessageId) -> Bool {
+  any lane in @lanes {
+    any job in lane { job.id == id }
   }
 }
