@@ -18,3 +18,14 @@ internal spec fn share_no_id(jobs: [Job], others: [Job]) -> Bool {
 internal spec fn are_same_jobs(jobs: [Job], others: [Job]) -> Bool {
   jobs.size == others.size and every at, job in jobs { job.matches(others[at]) }
 }
+
+internal spec fn is_outside_chip(jobs: [Job]) -> Bool {
+  every job in jobs { not job.is_in_chip() }
+}
+
+// Whether each job that's in the chip comes after ones that are wholly there.
+internal spec fn is_written_in_order(jobs: [Job]) -> Bool {
+  every later, job in jobs {
+    every at in 0..later { not job.is_in_chip() or jobs[at].stage is :written }
+  }
+}

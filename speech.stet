@@ -7,7 +7,7 @@ pub module
 
 import ./chip { Chip }
 import ./job { Job }
-import ./lane { are_same_jobs, has_rising_ids, share_no_id }
+import ./lane { are_same_jobs, has_rising_ids, is_outside_chip, is_written_in_order, share_no_id }
 import ./markers { Mark, Markers }
 import ./message
 import ./writer { Writer }
@@ -18,6 +18,8 @@ claim never uses Markers.place except [Writer.write]
 claim never uses Job.advance except [Writer.write]
 claim never uses Job.finish_writing except [Writer.write]
 claim never uses Chip.flush except [Writer.flush]
+claim never uses Writer.flush except [Driver.interrupt, Driver.silence]
+claim never uses Job.interrupt except [Driver.interrupt]
 
 pub type Message = message.Message
 pub type MessageId = message.MessageId
@@ -57,6 +59,14 @@ pub unique type Driver {
     and share_no_id(@lanes[0].items(), @lanes[2].items())
     and share_no_id(@lanes[1].items(), @lanes[2].items())
   claim every method { @next_id >= old @next_id }
+  // Nothing is in the chip while a more urgent message waits, or before an older one that's as
+  // urgent has been written in full.
+  claim every higher in 0..3 {
+    every lane in 0..higher {
+      @lanes[higher].is_empty() or is_outside_chip(@lanes[lane].items())
+    }
+  }
+  claim every lane in @lanes { is_written_in_order(lane.items()) }
 
 pub fn Driver.new() -> Driver { Driver {} }
 
@@ -68,6 +78,11 @@ pub fn Driver.say(
 ) -> ignorable MessageId uses Chip {
   claim never uses Job.confirm
   claim Int(result) == old @next_id and @next_id == old @next_id + 1
+
+  // It stops the voice just when less urgent speech is in the way.
+  claim (Chip.flush called)
+    == (words.word_count() > 0
+      and any lane in 0..Int(priority) { not is_outside_chip((old @lanes)[lane].items()) })
 
   id = MessageId(@next_id)
   @next_id += 1
@@ -107,6 +122,11 @@ pub fn Driver.cancel(edit self, id: MessageId) -> ignorable Bool uses Chip {
   claim never uses Job.confirm
   claim result == (old self).has_job(id) and not @has_job(id)
 
+  // It stops the voice just when that message is in the chip.
+  claim (Chip.flush called) == any lane in old @lanes {
+    any job in lane { job.id == id and job.is_in_chip() }
+  }
+
   for lane in 0..@lanes.size {
     at = find_job(@lanes[lane], id) else continue
     job = @lanes[lane].remove(at)
@@ -122,6 +142,8 @@ pub fn Driver.cancel(edit self, id: MessageId) -> ignorable Bool uses Chip {
 // Reads the chip's reports, and refills its queue. If it fails, the bad report has been dropped,
 // and the next call carries on.
 pub fn Driver.poll(edit self) fails UnexpectedReport uses Chip {
+  claim never uses Chip.flush
+
   // Words are only confirmed by a marker that the chip has just reported.
   claim never uses Job.confirm except [Driver.confirm]
   claim before Driver.confirm(_, mark) {
@@ -175,12 +197,24 @@ fn Driver.cancel_all(edit self) {
 
 // Flushes the chip, and leaves the lane's jobs to resume later.
 fn Driver.interrupt(edit self, lane: Size) {
-  claim @has_same_jobs(old self)
+  proved require lane < 3
+    and every other in 0..3 { other == lane or is_outside_chip(@lanes[other].items()) }
+  claim Chip.flush.calls.size == 1 and @has_same_jobs(old self)
+
+  // No job carries on from sounds that the flush threw away.
+  claim every jobs in @lanes { is_outside_chip(jobs.items()) }
 
   era = @writer.markers.era
   @writer.flush()
   for at in 0..@lanes[lane].size {
     invariant @has_same_jobs(old self)
+    invariant every other in 0..3 {
+      other == lane or identical(@lanes[other], (old @lanes)[other])
+    }
+
+    invariant every i, job in @lanes[lane] {
+      if i < at { not job.is_in_chip() } else { identical(job, (old @lanes)[lane][i]) }
+    }
 
     edit job = @lanes[lane][at]
     if not job.is_in_chip() { break }
@@ -216,14 +250,22 @@ fn Driver.refill(edit self) {
   lane = @top_lane() else return
   var room = Chip.room()
   for at in 0..@lanes[lane].size {
-    invariant @has_same_jobs(old self)
+    invariant @has_same_jobs(old self) and is_written_in_order(@lanes[lane].items())
+    invariant every other in 0..3 {
+      other == lane or identical(@lanes[other], (old @lanes)[other])
+    }
+
+    invariant every i in 0..at { @lanes[lane][i].stage is :written }
 
     edit job = @lanes[lane][at]
     was_interrupted = job.stage is :interrupted(_)
     room = @writer.write(edit job, room)
     if was_interrupted and job.is_in_chip() { @events.push_back(:resumed(job.id, job.spoken)) }
+    prove is_written_in_order(@lanes[lane].items())
     if job.stage is not :written { break }
   }
+
+  prove is_written_in_order(@lanes[lane].items())
 }
 
 // Whether the same messages are waiting, with the same words confirmed.
