@@ -6,6 +6,7 @@
 pub module
 
 import ./chip { Chip }
+import ./events { Events }
 import ./job { Job }
 import ./lane { are_same_jobs, has_rising_ids, is_outside_chip, is_written_in_order, share_no_id }
 import ./markers { Mark, Markers }
@@ -21,8 +22,16 @@ claim never uses Chip.flush except [Writer.flush]
 claim never uses Writer.flush except [Driver.interrupt, Driver.silence]
 claim never uses Job.interrupt except [Driver.interrupt]
 
+// Only `poll` takes in reports, and only the caller takes out events.
+claim never uses Chip.next_report except [Driver.poll]
+claim never uses Markers.receive_marker except [Driver.poll]
+claim never uses Markers.receive_flushed except [Driver.poll]
+claim never uses Markers.note_flush except [Writer.flush]
+claim never uses Events.pop except [Driver.next_event]
+
 pub type Message = message.Message
 pub type MessageId = message.MessageId
+pub type Event = events.Event
 pub type EmptyWord = message.EmptyWord
 pub type UnexpectedReport = markers.UnexpectedReport
 
@@ -30,26 +39,13 @@ pub type UnexpectedReport = markers.UnexpectedReport
 // priority are spoken in the order that they were given.
 pub type Priority = low | normal | urgent
 
-pub type Event =
-  // The chip has confirmed the word with this number. Each word is reported once, in order.
-  | spoken(MessageId, Size)
-  // The message was taken out of the chip. Words that had been heard may still be reported.
-  | interrupted(MessageId)
-  // An interrupted message is going back into the chip, from the word with this number.
-  | resumed(MessageId, Size)
-  // Every word has been spoken. It's the message's last event.
-  | finished(MessageId)
-  // The message was dropped after this many words had been confirmed. It's the message's last
-  // event.
-  | canceled(MessageId, Size)
-
 // A chip needs one driver, which has to be the only one to use it from the time it's powered on.
 pub unique type Driver {
   // One lane for each priority. Only the highest that has jobs is written to the chip, so an urgent
   // message never has to be flushed to get rid of what's behind it.
   lanes: [Deque<Job>; 3] = [Deque(), Deque(), Deque()],
   writer: Writer = Writer(),
-  events: Deque<Event> = Deque(),
+  events: Events = Events(),
   next_id: Int = 0,
 }
   // No id is used twice, so a marker can only ever name the message that it was written for.
@@ -67,6 +63,14 @@ pub unique type Driver {
     }
   }
   claim every lane in @lanes { is_written_in_order(lane.items()) }
+  // A word is only reported on the strength of the marker that was just received.
+  claim every pub method {
+    before Events.push(_, event) {
+      if event is :spoken(id, word) {
+        last Markers.receive_marker returned mark and mark.message == id and word < mark.words
+      }
+    }
+  }
 
 pub fn Driver.new() -> Driver { Driver {} }
 
@@ -87,7 +91,7 @@ pub fn Driver.say(
   id = MessageId(@next_id)
   @next_id += 1
   if words.word_count() == 0 {
-    @events.push_back(:finished(id))
+    @events.push(:finished(id))
     return id
   }
 
@@ -131,7 +135,7 @@ pub fn Driver.cancel(edit self, id: MessageId) -> ignorable Bool uses Chip {
     at = find_job(@lanes[lane], id) else continue
     job = @lanes[lane].remove(at)
     if job.is_in_chip() { @interrupt(lane) }
-    @events.push_back(:canceled(id, job.spoken))
+    @events.push(:canceled(id, job.spoken))
     @refill()
     return true
   }
@@ -150,7 +154,18 @@ pub fn Driver.poll(edit self) fails UnexpectedReport uses Chip {
     last Chip.next_report returned some(:marker(tag)) and tag == mark.tag
   }
 
+  // Each report is received once, as what it is.
+  claim before Markers.receive_marker(_, tag) {
+    last Chip.next_report returned some(:marker(reported)) and reported == tag
+  }
+
+  claim before Markers.receive_flushed(_) { last Chip.next_report returned some(:flushed) }
+  claim before Chip.next_report { reports_received() == Chip.next_report.calls.size }
+  claim reports_received() == Chip.next_report.calls.size - Int(succeeds)
+
   while Chip.next_report() is some(report) {
+    invariant reports_received() == Chip.next_report.calls.size
+
     match report {
       :marker(tag) => @confirm(@writer.markers.receive_marker(tag))
       :flushed => @writer.markers.receive_flushed()
@@ -161,7 +176,7 @@ pub fn Driver.poll(edit self) fails UnexpectedReport uses Chip {
 }
 
 // Returns the oldest event that hasn't been read. Events are kept until they're read.
-pub fn Driver.next_event(edit self) -> Event? { @events.pop_front() }
+pub fn Driver.next_event(edit self) -> Event? { @events.pop() }
 
 // Whether every message has ended.
 pub fn Driver.is_idle(self) -> Bool { @top_lane() is none }
@@ -191,7 +206,7 @@ fn Driver.top_lane(self) -> Size? { @lanes.find_last_where(lane => not lane.is_e
 
 fn Driver.cancel_all(edit self) {
   for lane in reverse 0..@lanes.size {
-    while @lanes[lane].pop_front() is some(job) { @events.push_back(:canceled(job.id, job.spoken)) }
+    while @lanes[lane].pop_front() is some(job) { @events.push(:canceled(job.id, job.spoken)) }
   }
 }
 
@@ -219,7 +234,7 @@ fn Driver.interrupt(edit self, lane: Size) {
     edit job = @lanes[lane][at]
     if not job.is_in_chip() { break }
     job.interrupt(era)
-    @events.push_back(:interrupted(job.id))
+    @events.push(:interrupted(job.id))
   }
 }
 
@@ -230,10 +245,10 @@ fn Driver.confirm(edit self, mark: Mark) {
   // A lane is spoken in order, so if the message isn't at the front of one, it has been canceled.
   lane = @lanes.find_where(jobs => jobs.first()?.id == mark.message) else return
   edit job = @lanes[lane][0]
-  for word in job.spoken..mark.words { @events.push_back(:spoken(job.id, word)) }
+  for word in job.spoken..mark.words { @events.push(:spoken(job.id, word)) }
   job.confirm(mark.words)
   if job.is_finished() {
-    @events.push_back(:finished(job.id))
+    @events.push(:finished(job.id))
     @lanes[lane].pop_front()
   }
 }
@@ -260,7 +275,7 @@ fn Driver.refill(edit self) {
     edit job = @lanes[lane][at]
     was_interrupted = job.stage is :interrupted(_)
     room = @writer.write(edit job, room)
-    if was_interrupted and job.is_in_chip() { @events.push_back(:resumed(job.id, job.spoken)) }
+    if was_interrupted and job.is_in_chip() { @events.push(:resumed(job.id, job.spoken)) }
     prove is_written_in_order(@lanes[lane].items())
     if job.stage is not :written { break }
   }
@@ -279,4 +294,8 @@ spec fn Driver.has_job(self, id: MessageId) -> Bool {
   any lane in @lanes {
     any job in lane { job.id == id }
   }
+}
+
+spec fn reports_received() -> Int {
+  Markers.receive_marker.calls.size + Markers.receive_flushed.calls.size
 }
