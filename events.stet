@@ -15,14 +15,39 @@ pub type Event =
   // event.
   | canceled(MessageId, Size)
 
-internal type Events { internal readonly unread: Deque<Event> = Deque() }
+// What the caller has been told about a message, which has this many words and went in this lane.
+internal spec data Account { lane: Int, words: Int, reported: Int = 0, has_ended: Bool = false }
+
+internal type Events {
+  internal readonly unread: Deque<Event> = Deque(),
+  // One for each message that there has ever been, by its id. They take no memory.
+  internal readonly accounts: ProofOnly<List<Account>> = proof_only([]),
+}
 
 internal fn Events.new() -> Events { Events {} }
 
+// Opens the account of the next id's message.
+internal fn Events.open(edit self, lane: Size, words: Size) {
+  @accounts = proof_only(@accounts + [Account { lane, words }])
+}
+
 internal fn Events.push(edit self, event: Event) {
+  // Nothing follows a message's end, and its words are reported once each, in order. It's only
+  // finished when all of them have been, and the counts in other events agree with those reports.
+  proved require @accounts.get(subject(event)) is some(account)
+    and not account.has_ended
+    and match event {
+      :spoken(_, word) => word == account.reported and word < account.words
+      :resumed(_, count) | :canceled(_, count) => count == account.reported
+      :finished(_) => account.reported == account.words
+      :interrupted(_) => true
+    }
+
   claim @unread.items() == (old @unread).items() + [event]
 
   @unread.push_back(event)
+  @accounts =
+    proof_only(@accounts.with_item_at(subject(event), @accounts[subject(event)].after(event)))
 }
 
 internal fn Events.pop(edit self) -> Event? {
@@ -30,4 +55,24 @@ internal fn Events.pop(edit self) -> Event? {
   claim @unread.items() == (old @unread).items()[Int(result is not none)..]
 
   @unread.pop_front()
+}
+
+spec fn subject(event: Event) -> Int {
+  match event {
+    :spoken(id, _) | :interrupted(id) | :resumed(id, _) | :finished(id) | :canceled(id, _) =>
+      Int(id)
+  }
+}
+
+spec fn Account.after(self, event: Event) -> Account {
+  match event {
+    :spoken(_, _) => Account { ..self, reported: @reported + 1 }
+    :finished(_) | :canceled(_, _) => Account { ..self, has_ended: true }
+    :interrupted(_) | :resumed(_, _) => self
+  }
+}
+
+// The number of messages that haven't had their last event.
+internal spec fn Events.open_count(self) -> Int {
+  @accounts.count(account => not account.has_ended)
 }

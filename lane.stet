@@ -1,16 +1,105 @@
-// The words that the driver's claims use for a lane, which is the jobs of one priority in order.
+// Works through a lane, which is the jobs of one priority in the order that they were given.
 
+import ./chip { Chip }
+import ./events { Account, Events }
 import ./job { Job }
+import ./markers { Era }
+import ./message { MessageId }
+import ./writer { Writer }
 
-internal spec fn has_rising_ids(jobs: [Job], next_id: Int) -> Bool {
-  every later, job in jobs {
-    0 <= Int(job.id) < next_id and every at in 0..later { jobs[at].id < job.id }
+// Each job that's wholly written holds a marker, so this looks at only the first few.
+internal fn write_jobs(edit jobs: Deque<Job>, edit writer: Writer, edit events: Events) {
+  proved require is_written_in_order(jobs.items()) and agrees_with(jobs.items(), events.accounts)
+  claim is_written_in_order(jobs.items()) and are_same_jobs(jobs.items(), (old jobs).items())
+  claim events.accounts == old events.accounts
+
+  // The chip's queue never overflows.
+  claim before Chip.write(_) {
+    last Chip.room returned room and Chip.write.calls.size < room
+  }
+
+  var room = Chip.room()
+  for at in 0..jobs.size {
+    invariant last Chip.room returned offered and Chip.write.calls.size + room == offered
+    invariant is_written_in_order(jobs.items()) and are_same_jobs(jobs.items(), (old jobs).items())
+    invariant events.accounts == old events.accounts
+    invariant every i in 0..at { jobs[i].stage is :written }
+
+    edit job = jobs[at]
+    was_interrupted = job.stage is :interrupted(_)
+    room = writer.write(edit job, room)
+    if was_interrupted and job.is_in_chip() { events.push(:resumed(job.id, job.spoken)) }
+    if job.stage is not :written { break }
   }
 }
 
-internal spec fn share_no_id(jobs: [Job], others: [Job]) -> Bool {
-  every job in jobs {
-    every other in others { job.id != other.id }
+// Notes that a flush has ended this era. A job that's about to be canceled gets no event.
+internal fn interrupt_jobs(
+  edit jobs: Deque<Job>,
+  era: Era,
+  canceled: MessageId?,
+  edit events: Events,
+) {
+  proved require is_written_in_order(jobs.items()) and agrees_with(jobs.items(), events.accounts)
+  claim is_outside_chip(jobs.items()) and are_same_jobs(jobs.items(), (old jobs).items())
+  claim events.accounts == old events.accounts
+
+  for at in 0..jobs.size {
+    invariant are_same_jobs(jobs.items(), (old jobs).items())
+    invariant events.accounts == old events.accounts
+    invariant every i, job in jobs {
+      if i < at { not job.is_in_chip() } else { job.stage == (old jobs)[i].stage }
+    }
+
+    edit job = jobs[at]
+    if not job.is_in_chip() { break }
+    job.interrupt(era)
+    if job.id != canceled { events.push(:interrupted(job.id)) }
+  }
+}
+
+// Confirms the job's first `words` words, and reports those that are new.
+internal fn report_words(edit job: Job, words: Size, edit events: Events) {
+  proved require agrees_with([job], events.accounts)
+  claim job.id == old job.id
+    and job.stage == old job.stage
+    and identical(job.message, old job.message)
+  claim job.spoken == words
+  claim events.accounts == with_reported(old events.accounts, job.id, words)
+
+  first = job.spoken
+  job.confirm(words)
+  for word in first..words {
+    invariant events.accounts == with_reported(old events.accounts, job.id, word)
+
+    events.push(:spoken(job.id, word))
+  }
+}
+
+// A lane's ids go up, so this is a binary search.
+internal fn find_job(jobs: Deque<Job>, id: MessageId) -> Size? {
+  proved require has_rising_ids(jobs.items())
+  claim if result is some(at) {
+    jobs.get(at)?.id == id
+  } else {
+    every job in jobs { job.id != id }
+  }
+
+  var low = 0, high = jobs.size
+  while low < high {
+    invariant every at, job in jobs { low <= at < high or job.id != id }
+
+    middle = (low + high) / 2
+    if jobs[middle].id == id { return middle }
+    if jobs[middle].id < id { low = middle + 1 } else { high = middle }
+  }
+
+  none
+}
+
+internal spec fn has_rising_ids(jobs: [Job]) -> Bool {
+  every later, job in jobs {
+    every at in 0..later { jobs[at].id < job.id }
   }
 }
 
@@ -28,4 +117,19 @@ internal spec fn is_written_in_order(jobs: [Job]) -> Bool {
   every later, job in jobs {
     every at in 0..later { not job.is_in_chip() or jobs[at].stage is :written }
   }
+}
+
+// Whether the caller has been told of just the words that have been confirmed, and of no end.
+internal spec fn agrees_with(jobs: [Job], accounts: [Account]) -> Bool {
+  every job in jobs {
+    accounts.get(Int(job.id)) is some(account)
+      and not account.has_ended
+      and account.words == job.message.words.size
+      and account.reported == job.spoken
+  }
+}
+
+spec fn with_reported(accounts: [Account], id: MessageId, reported: Int) -> [Account] {
+  account = accounts.get(Int(id)) else return accounts
+  accounts.with_item_at(Int(id), Account { ..account, reported })
 }

@@ -8,13 +8,17 @@ pub module
 import ./chip { Chip }
 import ./events { Events }
 import ./job { Job }
-import ./lane { are_same_jobs, has_rising_ids, is_outside_chip, is_written_in_order, share_no_id }
+import ./lane {
+  agrees_with, are_same_jobs, find_job, has_rising_ids, interrupt_jobs, is_outside_chip,
+  is_written_in_order, report_words, write_jobs,
+}
 import ./markers { Mark, Markers }
 import ./message
 import ./writer { Writer }
 
 // These are the only ways to reach the chip's queue, or to move a message's place in it.
 claim never uses Chip.write except [Writer.write]
+claim never uses Writer.write except [write_jobs]
 claim never uses Markers.place except [Writer.write]
 claim never uses Job.advance except [Writer.write]
 claim never uses Job.finish_writing except [Writer.write]
@@ -49,11 +53,10 @@ pub unique type Driver {
   next_id: Int = 0,
 }
   // No id is used twice, so a marker can only ever name the message that it was written for.
-  claim @next_id >= 0
-  claim every lane in @lanes { has_rising_ids(lane.items(), @next_id) }
-  claim share_no_id(@lanes[0].items(), @lanes[1].items())
-    and share_no_id(@lanes[0].items(), @lanes[2].items())
-    and share_no_id(@lanes[1].items(), @lanes[2].items())
+  claim every lane in @lanes { has_rising_ids(lane.items()) }
+  claim every lane, jobs in @lanes {
+    every job in jobs { @events.accounts.get(Int(job.id))?.lane == lane }
+  }
   claim every method { @next_id >= old @next_id }
   // Nothing is in the chip while a more urgent message waits, or before an older one that's as
   // urgent has been written in full.
@@ -63,6 +66,10 @@ pub unique type Driver {
     }
   }
   claim every lane in @lanes { is_written_in_order(lane.items()) }
+  // The messages that haven't had their last event are just those that are still here.
+  claim @events.accounts.size == @next_id
+  claim every lane in @lanes { agrees_with(lane.items(), @events.accounts) }
+  claim @events.open_count() == @lanes[0].size + @lanes[1].size + @lanes[2].size
   // A word is only reported on the strength of the marker that was just received.
   claim every pub method {
     before Events.push(_, event) {
@@ -88,15 +95,20 @@ pub fn Driver.say(
     == (words.word_count() > 0
       and any lane in 0..Int(priority) { not is_outside_chip((old @lanes)[lane].items()) })
 
-  id = MessageId(@next_id)
-  @next_id += 1
-  if words.word_count() == 0 {
-    @events.push(:finished(id))
-    return id
+  is_empty = words.word_count() == 0
+  if not is_empty
+      and @top_lane() is some(top)
+      and top < Int(priority)
+      and @lanes[top][0].is_in_chip() {
+    @interrupt(top)
   }
 
-  if @top_lane() is some(top) and top < Int(priority) and @lanes[top][0].is_in_chip() {
-    @interrupt(top)
+  id = MessageId(@next_id)
+  @next_id += 1
+  @events.open(Int(priority), words.word_count())
+  if is_empty {
+    @events.push(:finished(id))
+    return id
   }
 
   @lanes[Int(priority)].push_back(Job(id, words))
@@ -133,8 +145,8 @@ pub fn Driver.cancel(edit self, id: MessageId) -> ignorable Bool uses Chip {
 
   for lane in 0..@lanes.size {
     at = find_job(@lanes[lane], id) else continue
+    if @lanes[lane][at].is_in_chip() { @interrupt(lane, canceled: id) }
     job = @lanes[lane].remove(at)
-    if job.is_in_chip() { @interrupt(lane) }
     @events.push(:canceled(id, job.spoken))
     @refill()
     return true
@@ -179,39 +191,27 @@ pub fn Driver.poll(edit self) fails UnexpectedReport uses Chip {
 pub fn Driver.next_event(edit self) -> Event? { @events.pop() }
 
 // Whether every message has ended.
-pub fn Driver.is_idle(self) -> Bool { @top_lane() is none }
+pub fn Driver.is_idle(self) -> Bool {
+  claim result == every account in @events.accounts { account.has_ended }
 
-// A lane's ids go up, so this is a binary search.
-fn find_job(jobs: Deque<Job>, id: MessageId) -> Size? {
-  proved require has_rising_ids(jobs.items(), Int.max_value())
-  claim if result is some(at) {
-    jobs.get(at)?.id == id
-  } else {
-    every job in jobs { job.id != id }
-  }
-
-  var low = 0, high = jobs.size
-  while low < high {
-    invariant every at, job in jobs { low <= at < high or job.id != id }
-
-    middle = (low + high) / 2
-    if jobs[middle].id == id { return middle }
-    if jobs[middle].id < id { low = middle + 1 } else { high = middle }
-  }
-
-  none
+  @top_lane() is none
 }
 
 fn Driver.top_lane(self) -> Size? { @lanes.find_last_where(lane => not lane.is_empty()) }
 
 fn Driver.cancel_all(edit self) {
+  claim every jobs in @lanes { jobs.is_empty() }
+
   for lane in reverse 0..@lanes.size {
+    invariant every higher in lane..3 { @lanes[higher].is_empty() }
+
     while @lanes[lane].pop_front() is some(job) { @events.push(:canceled(job.id, job.spoken)) }
   }
 }
 
-// Flushes the chip, and leaves the lane's jobs to resume later.
-fn Driver.interrupt(edit self, lane: Size) {
+// Flushes the chip, and leaves the lane's jobs to resume later. One that's about to be canceled
+// gets no event.
+fn Driver.interrupt(edit self, lane: Size, canceled: MessageId? = none) {
   proved require lane < 3
     and every other in 0..3 { other == lane or is_outside_chip(@lanes[other].items()) }
   claim Chip.flush.calls.size == 1 and @has_same_jobs(old self)
@@ -221,21 +221,7 @@ fn Driver.interrupt(edit self, lane: Size) {
 
   era = @writer.markers.era
   @writer.flush()
-  for at in 0..@lanes[lane].size {
-    invariant @has_same_jobs(old self)
-    invariant every other in 0..3 {
-      other == lane or identical(@lanes[other], (old @lanes)[other])
-    }
-
-    invariant every i, job in @lanes[lane] {
-      if i < at { not job.is_in_chip() } else { identical(job, (old @lanes)[lane][i]) }
-    }
-
-    edit job = @lanes[lane][at]
-    if not job.is_in_chip() { break }
-    job.interrupt(era)
-    @events.push(:interrupted(job.id))
-  }
+  interrupt_jobs(edit @lanes[lane], era, canceled, edit @events)
 }
 
 fn Driver.confirm(edit self, mark: Mark) {
@@ -245,47 +231,23 @@ fn Driver.confirm(edit self, mark: Mark) {
   // A lane is spoken in order, so if the message isn't at the front of one, it has been canceled.
   lane = @lanes.find_where(jobs => jobs.first()?.id == mark.message) else return
   edit job = @lanes[lane][0]
-  for word in job.spoken..mark.words { @events.push(:spoken(job.id, word)) }
-  job.confirm(mark.words)
+  report_words(edit job, mark.words, edit @events)
   if job.is_finished() {
     @events.push(:finished(job.id))
     @lanes[lane].pop_front()
   }
 }
 
-// Each job that's wholly written holds a marker, so this looks at only the first few.
 fn Driver.refill(edit self) {
-  // The chip's queue never overflows.
-  claim before Chip.write(_) {
-    last Chip.room returned room and Chip.write.calls.size < room
-  }
-
   claim @has_same_jobs(old self)
 
   lane = @top_lane() else return
-  var room = Chip.room()
-  for at in 0..@lanes[lane].size {
-    invariant @has_same_jobs(old self) and is_written_in_order(@lanes[lane].items())
-    invariant every other in 0..3 {
-      other == lane or identical(@lanes[other], (old @lanes)[other])
-    }
-
-    invariant every i in 0..at { @lanes[lane][i].stage is :written }
-
-    edit job = @lanes[lane][at]
-    was_interrupted = job.stage is :interrupted(_)
-    room = @writer.write(edit job, room)
-    if was_interrupted and job.is_in_chip() { @events.push(:resumed(job.id, job.spoken)) }
-    prove is_written_in_order(@lanes[lane].items())
-    if job.stage is not :written { break }
-  }
-
-  prove is_written_in_order(@lanes[lane].items())
+  write_jobs(edit @lanes[lane], edit @writer, edit @events)
 }
 
 // Whether the same messages are waiting, with the same words confirmed.
 spec fn Driver.has_same_jobs(self, other: Driver) -> Bool {
-  @next_id == other.next_id and every lane in 0..3 {
+  @events.accounts == other.events.accounts and every lane in 0..3 {
     are_same_jobs(@lanes[lane].items(), other.lanes[lane].items())
   }
 }
