@@ -11,7 +11,7 @@ import ./writer { Writer }
 internal fn write_jobs(edit jobs: Deque<Job>, edit writer: Writer, edit events: Events) {
   proved require is_written_in_order(jobs.items()) and agrees_with(jobs.items(), events.accounts)
   claim is_written_in_order(jobs.items()) and are_same_jobs(jobs.items(), (old jobs).items())
-  claim events.accounts == old events.accounts
+  claim events.accounts == old events.accounts and writer.has_same_eras(old writer)
 
   // The chip's queue never overflows.
   claim before Chip.write(_) {
@@ -22,7 +22,7 @@ internal fn write_jobs(edit jobs: Deque<Job>, edit writer: Writer, edit events: 
   for at in 0..jobs.size {
     invariant last Chip.room returned offered and Chip.write.calls.size + room == offered
     invariant is_written_in_order(jobs.items()) and are_same_jobs(jobs.items(), (old jobs).items())
-    invariant events.accounts == old events.accounts
+    invariant events.accounts == old events.accounts and writer.has_same_eras(old writer)
     invariant every i in 0..at { jobs[i].stage is :written }
 
     edit job = jobs[at]
@@ -42,13 +42,17 @@ internal fn interrupt_jobs(
 ) {
   proved require is_written_in_order(jobs.items()) and agrees_with(jobs.items(), events.accounts)
   claim is_outside_chip(jobs.items()) and are_same_jobs(jobs.items(), (old jobs).items())
+  claim every at, job in old jobs {
+    if job.is_in_chip() { jobs.get(at)?.stage == :interrupted(era) }
+  }
+
   claim events.accounts == old events.accounts
 
   for at in 0..jobs.size {
     invariant are_same_jobs(jobs.items(), (old jobs).items())
     invariant events.accounts == old events.accounts
     invariant every i, job in jobs {
-      if i < at { not job.is_in_chip() } else { job.stage == (old jobs)[i].stage }
+      if i < at { job.stage == :interrupted(era) } else { job.stage == (old jobs)[i].stage }
     }
 
     edit job = jobs[at]

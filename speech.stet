@@ -58,6 +58,13 @@ pub unique type Driver {
     every job in jobs { @events.accounts.get(Int(job.id))?.lane == lane }
   }
   claim every method { @next_id >= old @next_id }
+  // Every flush is counted, and so is every acknowledgment, since that's what dates a marker.
+  claim every pub method {
+    @writer.markers.era == old @writer.markers.era + Chip.flush.calls.size
+  }
+  claim every pub method except [poll] {
+    @writer.markers.reported_era == old @writer.markers.reported_era
+  }
   // Nothing is in the chip while a more urgent message waits, or before an older one that's as
   // urgent has been written in full.
   claim every higher in 0..3 {
@@ -89,6 +96,9 @@ pub fn Driver.say(
 ) -> ignorable MessageId uses Chip {
   claim never uses Job.confirm
   claim Int(result) == old @next_id and @next_id == old @next_id + 1
+  claim if words.word_count() > 0 {
+    @lanes[Int(priority)].last() is some(job) and job.id == result and identical(job.message, words)
+  }
 
   // It stops the voice just when less urgent speech is in the way.
   claim (Chip.flush called)
@@ -174,9 +184,16 @@ pub fn Driver.poll(edit self) fails UnexpectedReport uses Chip {
   claim before Markers.receive_flushed(_) { last Chip.next_report returned some(:flushed) }
   claim before Chip.next_report { reports_received() == Chip.next_report.calls.size }
   claim reports_received() == Chip.next_report.calls.size - Int(succeeds)
+  claim if succeeds {
+    @writer.markers.reported_era
+      == old @writer.markers.reported_era + Markers.receive_flushed.calls.size
+  }
 
   while Chip.next_report() is some(report) {
     invariant reports_received() == Chip.next_report.calls.size
+    invariant @writer.markers.era == old @writer.markers.era
+    invariant @writer.markers.reported_era
+      == old @writer.markers.reported_era + Markers.receive_flushed.calls.size
 
     match report {
       :marker(tag) => @confirm(@writer.markers.receive_marker(tag))
@@ -219,6 +236,13 @@ fn Driver.interrupt(edit self, lane: Size, canceled: MessageId? = none) {
   // No job carries on from sounds that the flush threw away.
   claim every jobs in @lanes { is_outside_chip(jobs.items()) }
 
+  // Each waits for that flush's acknowledgment, so its late markers arrive before it resumes.
+  claim every at, job in (old @lanes)[lane] {
+    if job.is_in_chip() {
+      @lanes[lane].get(at)?.stage == :interrupted(old @writer.markers.era)
+    }
+  }
+
   era = @writer.markers.era
   @writer.flush()
   interrupt_jobs(edit @lanes[lane], era, canceled, edit @events)
@@ -239,7 +263,7 @@ fn Driver.confirm(edit self, mark: Mark) {
 }
 
 fn Driver.refill(edit self) {
-  claim @has_same_jobs(old self)
+  claim @has_same_jobs(old self) and @writer.has_same_eras(old @writer)
 
   lane = @top_lane() else return
   write_jobs(edit @lanes[lane], edit @writer, edit @events)

@@ -32,7 +32,7 @@ internal fn Writer.flush(edit self) {
 internal fn Writer.write(edit self, edit job: Job, room: Room) -> Room {
   claim before Chip.write(_) { Chip.write.calls.size < room }
   claim Chip.write.calls.size == room - result
-  claim job.matches(old job)
+  claim job.matches(old job) and @has_same_eras(old self)
   claim if old job.stage is :written { job.stage is :written }
 
   // The message's sounds are written in order from where the job had got to, each in its word's
@@ -87,6 +87,7 @@ internal fn Writer.write(edit self, edit job: Job, room: Room) -> Room {
   var left: Room = room
   while job.cursor(@markers) is some(cursor) {
     invariant Chip.write.calls.size == room - left and job.matches(old job)
+    invariant @has_same_eras(old self)
     invariant job.sounds_done() == (old job).sounds_done() + sounds_written()
     invariant @voice == voice_after(old @voice, Chip.write.calls)
     invariant Markers.place.calls.size == markers_written()
@@ -133,6 +134,10 @@ internal fn Writer.write(edit self, edit job: Job, room: Room) -> Room {
   }
 
   left
+}
+
+internal spec fn Writer.has_same_eras(self, other: Writer) -> Bool {
+  @markers.era == other.markers.era and @markers.reported_era == other.markers.reported_era
 }
 
 spec fn sounds_written() -> Int { Chip.write.calls.count(call => call.args.entry is :sound(_)) }
