@@ -268,3 +268,57 @@ test "speech resumes at the right word when an announcement is canceled before a
   run_for(edit driver, 2s)
   expect spelled(Simulation.take_heard()) == "green/tea"
 }
+
+// These sizes are past what 16 bits can count.
+const huge = 70_000
+
+fn run_until_idle(edit driver: Driver) {
+  for _ in 0..huge {
+    if driver.is_idle() { return }
+    Simulation.advance(1s)
+    driver.poll()
+  }
+}
+
+test "a huge message resumes at the right word, and every word is reported once" {
+  var driver = Driver()
+  id = driver.say(message_of("a b c d e ".repeat(huge / 5) + "$four-ten", Voice { speed: 15 }))
+  for _ in 0..huge + 5 {
+    Simulation.advance(25ms)
+    driver.poll()
+  }
+
+  alert = driver.say(message_of("STOP"), :urgent)
+  run_until_idle(edit driver)
+  expect spelled(Simulation.take_heard()) == "abcde".repeat(huge / 5) + "fourt/STOPfourten"
+
+  events = events_of(edit driver)
+  expect events[..huge] == List.filled_by(huge, word => Event.spoken(id, word))
+  expect events[huge..] == [
+    :interrupted(id),
+    :spoken(alert, 0),
+    :finished(alert),
+    :resumed(id, huge),
+    :spoken(id, huge),
+    :spoken(id, huge + 1),
+    :finished(id),
+  ]
+}
+
+test "a huge word is spoken in full" {
+  word = "abcde".repeat(huge / 5)
+  var driver = Driver()
+  id = driver.say(message_of(word))
+  run_until_idle(edit driver)
+  expect spelled(Simulation.take_heard()) == word
+  expect events_of(edit driver) == [:spoken(id, 0), :finished(id)]
+}
+
+test "silence cancels each message of a huge backlog" {
+  var driver = Driver()
+  ids = List.filled_by(huge, _ => driver.say(message_of("tea")))
+  driver.silence()
+  expect events_of(edit driver) == ids.map(id => Event.canceled(id, 0))
+  run_for(edit driver, 1s)
+  expect spelled(Simulation.take_heard()) == "/" and driver.next_event() is none
+}

@@ -2,8 +2,9 @@
 // events, and checks the rules in NOTES.md against those. It knows nothing about markers or the
 // queue.
 //
-// Every sound that may still be heard has a code of its own, so the listener can tell just which
-// one it's hearing.
+// Messages that may still be heard share no code, so the listener can tell which one it's hearing.
+// In a short message each sound has a code of its own. A long one draws its codes at random, so a
+// slip that goes unnoticed at one sound is caught within the next few.
 
 import speech { Event, MessageId, Priority }
 import speech/chip { Sound, Voice, queue_size }
@@ -15,6 +16,7 @@ pub data Request {
   id: MessageId,
   priority: Priority,
   words: List<Word>,
+  codes: Set<Sound>,
   said_at: Duration,
   // When its first sound has to begin, if nothing is in its way.
   starts_by: Duration? = none,
@@ -39,7 +41,7 @@ pub fn Listener.unended(self) -> List<Request> { @requests.filter(each => each.e
 // Forgets the messages that can't be heard any more, and returns the codes that are left to use.
 pub fn Listener.unused_codes(edit self, now: Duration) -> List<Sound> {
   @requests.retain(each => not (each.ended_at is some(end) and end + fade_time < now))
-  used = Set.of(@requests.flat_map(each => each.words.flat_map(word => word.sounds)))
+  used = Set.of(@requests.flat_map(each => each.codes.keys()))
   List.filled_by(256, code => u8(code)).filter(code => not used.has(code))
 }
 
@@ -51,35 +53,42 @@ pub fn Listener.cancel(edit self, id: MessageId, deadline: Duration) {
 }
 
 pub fn Listener.hear(edit self, heard: Heard) {
-  at = @requests.find_where(each => each.words.any(word => word.sounds.has(heard.sound)))
+  at = @requests.find_where(each => each.codes.has(heard.sound))
     else panic("a sound was heard long after its message had ended")
   @expect_turn(@requests[at], heard.start)
 
   edit request = @requests[at]
-  word = request.words.find_where(each => each.sounds.has(heard.sound)) else panic("it was found")
-  sounds = copy request.words[word].sounds
-  sound = sounds.find(heard.sound) else panic("it was found")
-  expect heard.voice == request.words[word].voice
   if request.ended_at is some(end) { expect request.is_canceled and heard.end <= end + fade_time }
   if request.starts_by.take() is some(deadline) { expect heard.start <= deadline }
-  if sound > 0 and sounds.size <= queue_size { expect heard.start == @last_end }
-  @last_end = heard.end
+
+  follows_on = heard.start == replace(edit @last_end, heard.end)
+
+  // A sound that's cut off fades after the interruption has been reported, so its place is unknown.
   if heard.is_cut {
+    expect any each in request.words {
+      any sound in 0..each.sounds.size { each.is_heard_as(sound, heard, follows_on) }
+    }
+
     request.next = none
     return
   }
 
-  if request.next is some(next) {
-    expect (word, sound) == next
-  } else {
-    // Nothing is skipped, nothing that was reported is repeated, and a price is never entered late.
-    expect word <= request.heard_at.size and word == request.reported
-    expect sound == 0 and not request.words[word].continues_price
-  }
+  // Nothing is skipped, nothing that was reported is repeated, and a price is never entered late.
+  (word, sound) = request.next else (request.reported, 0)
+  expect word <= request.heard_at.size and word < request.words.size
+  expect request.next is not none or not request.words[word].continues_price
+  expect request.words[word].is_heard_as(sound, heard, follows_on)
 
-  is_word_over = sound + 1 == sounds.size
+  is_word_over = sound + 1 == request.words[word].sounds.size
   request.next = if is_word_over { (word + 1, 0) } else { (word, sound + 1) }
   if is_word_over and word == request.heard_at.size { request.heard_at.push(heard.end) }
+}
+
+// Whether that's this word's sound, in its voice, and with no gap if the word fits the queue.
+fn Word.is_heard_as(self, sound: Size, heard: Heard, follows_on: Bool) -> Bool {
+  heard.sound == @sounds[sound]
+    and heard.voice == @voice
+    and (follows_on or sound == 0 or @sounds.size > queue_size)
 }
 
 // Whatever is more urgent, or as urgent and older, has been heard in full or canceled.

@@ -13,8 +13,16 @@ type Part = word(WordSize) | price(PriceSizes) | voice(Voice)
 type Parts = List<Part> where it.size <= 12
 type CallMicros = Int where 0 <= it <= 500
 
-// The numbers of `poll`, `stall` and `slow_reports` are times, in units of 4 ms.
-type Action = say(Priority, Parts) | silence | cancel(u8) | poll(u8) | stall(u8) | slow_reports(u8)
+// The numbers of `poll`, `stall` and `slow_reports` are times, in units of 4 ms. That of `say_long`
+// is a seed.
+type Action =
+  | say(Priority, Parts)
+  | say_long(Priority, u8)
+  | silence
+  | cancel(u8)
+  | poll(u8)
+  | stall(u8)
+  | slow_reports(u8)
 
 type Actions = List<Action> where it.size <= 30
 
@@ -51,7 +59,12 @@ fn take_codes(edit codes: List<Sound>, count: Size) -> List<Sound> {
 }
 
 fn Session.say(edit self, priority: Priority, parts: [Part]) {
-  var codes = @listener.unused_codes(@chip.now), message = Message(), words = List<Word>()
+  @say_in(@listener.unused_codes(@chip.now), priority, parts)
+}
+
+// Each sound takes one of the codes, and parts are left out once those have run short.
+fn Session.say_in(edit self, take codes: List<Sound>, priority: Priority, parts: [Part]) {
+  var message = Message(), words = List<Word>()
   for part in parts {
     match part {
       :voice(voice) => message.voice = voice
@@ -75,9 +88,31 @@ fn Session.say(edit self, priority: Priority, parts: [Part]) {
     and words.first() is some(first)
     and first.sounds.size <= queue_size - 2
   starts_by = if starts_now { some(@chip.now + fade_time + @call_time * 5) } else { none }
+  used = Set.of(words.flat_map(word => word.sounds))
   id = with Chip = edit @chip { @driver.say(message, priority) }
-  @listener.requests.push(Request { id, priority, words, said_at: @chip.now, starts_by })
+  @listener.requests.push(Request {
+    id,
+    priority,
+    words,
+    codes: used,
+    said_at: @chip.now,
+    starts_by,
+  })
+
   expect @observe().is_empty()
+}
+
+// Says a message of about 600 words, in a few codes that are repeated at random.
+fn Session.say_long(edit self, priority: Priority, seed: u8) {
+  var rng = random.new(seed), palette = @listener.unused_codes(@chip.now)
+  palette.truncate(32)
+  if palette.is_empty() { return }
+  codes = List.filled_by(4000, _ => palette[rng.below(palette.size)])
+  @say_in(codes, priority, List.filled_by(600, _ => random_part(edit rng)))
+}
+
+fn Session.long_count(self) -> Size {
+  @listener.requests.count(request => request.ended_at is none and request.words.size > 500)
 }
 
 fn Session.silence(edit self) {
@@ -99,6 +134,7 @@ fn Session.cancel(edit self, choice: u8) {
 fn Session.act(edit self, action: Action) {
   match action {
     :say(priority, parts) => @say(priority, parts)
+    :say_long(priority, seed) => @say_long(priority, seed)
     :silence => @silence()
     :cancel(choice) => @cancel(choice)
     :poll(time) => for _ in 0..time / 3 { @wait_and_poll(12ms) }
@@ -111,7 +147,7 @@ fn Session.act(edit self, action: Action) {
 
 // Left alone, every message ends.
 fn Session.finish(edit self) {
-  deadline = @chip.now + 5m
+  deadline = @chip.now + 5m * (1 + @long_count())
   while not @driver.is_idle() and @chip.now < deadline { @wait_and_poll(50ms) }
   @wait_and_poll(5s)
   expect @listener.unended().is_empty() and @chip.is_silent()
@@ -153,6 +189,33 @@ test "a long session of constant interruptions keeps the rules" {
   var rng = random.new(u64(each(0..12)))
   var session = Session(1ms * rng.below(60), 1us * rng.below(500))
   for _ in 0..600 { session.act(random_action(edit rng)) }
+  session.finish()
+}
+
+// Acts at random, but never cancels a long message, and has at most one other waiting.
+fn Session.disturb(edit self, edit rng: random.Rng) {
+  long = @long_count()
+  has_other = @listener.requests.count(request => request.ended_at is none) > long
+  match random_action(edit rng) {
+    :say(priority, parts) => if not has_other { @act(:say(priority, parts)) }
+    :silence | :cancel(_) => if has_other { @act(:cancel(u8(long))) }
+    action => @act(action)
+  }
+}
+
+test "long messages keep the rules from their first word to their last" {
+  var rng = random.new(u64(each(0..3)))
+  var session = Session(1ms * rng.below(60), 1us * rng.below(500))
+  for _ in 0..2 { session.say_long(:low, u8(rng.below(256))) }
+  expect session.long_count() == 2
+
+  var steps = 0
+  while session.long_count() > 0 {
+    session.disturb(edit rng)
+    steps += 1
+    expect steps < 100_000
+  }
+
   session.finish()
 }
 
