@@ -41,6 +41,7 @@ internal fn next_step(
   free: MarkerCount,
 ) -> Step {
   require cursor.is_unfinished(message)
+  proved require cursor.is_unfinished(message)
 
   // The queue never overflows, and no marker is written unless one is free.
   claim if result is :sounds(count) { 1 <= count <= room }

@@ -123,13 +123,14 @@ internal spec fn is_written_in_order(jobs: [Job]) -> Bool {
   }
 }
 
-// Whether the caller has been told of just the words that have been confirmed, and of no end.
+// Whether each job has words left, and the caller has been told of just those that were confirmed.
 internal spec fn agrees_with(jobs: [Job], accounts: [Account]) -> Bool {
   every job in jobs {
     accounts.get(Int(job.id)) is some(account)
       and not account.has_ended
       and account.words == job.message.words.size
       and account.reported == job.spoken
+      and account.reported < account.words
   }
 }
 
