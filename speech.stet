@@ -155,9 +155,18 @@ pub fn Driver.cancel(edit self, id: MessageId) -> ignorable Bool uses Chip {
 
   for lane in 0..@lanes.size {
     at = find_job(@lanes[lane], id) else continue
+
+    // No other job has this id. Saying so keeps the proof quick.
+    prove every other in 0..3 {
+      every i, each in @lanes[other] { (each.id == id) == (other == lane and i == at) }
+    }
+
     if @lanes[lane][at].is_in_chip() { @interrupt(lane, canceled: id) }
     job = @lanes[lane].remove(at)
     @events.push(:canceled(id, job.spoken))
+
+    // Its account is closed, so no job that's left can have its id.
+    prove @events.accounts.get(Int(id))?.has_ended == true
     @refill()
     return true
   }
