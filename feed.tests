@@ -28,7 +28,7 @@ test "the voice is set ahead of the word" {
 }
 
 test "markers between words are spread out as they run short" {
-  expect step_at(Cursor { words: 1, unmarked: 3 }, 9, 3) == :marker
+  expect step_at(Cursor { words: 1, unmarked: each(3, 5) }, 9, each(3, 4)) == :marker
   expect step_at(Cursor { words: 1, unmarked: 3 }, 9, 2) == :sounds(3)
   expect step_at(Cursor { words: 1, unmarked: 4 }, 9, 2) == :marker
   expect step_at(Cursor { words: 1, unmarked: 5 }, 9, 1) == :sounds(3)

@@ -238,6 +238,23 @@ test "canceling the current message silences it, and the next one is spoken" {
   expect spelled(Simulation.take_heard()) == "o/coffee"
 }
 
+test "the next message starts as soon as the current one is canceled, without a poll" {
+  var driver = Driver()
+  first = driver.say(message_of("organic jasmine blossom"))
+  driver.say(message_of("coffee"))
+  driver.cancel(first)
+  Simulation.advance(1s)
+  expect spelled(Simulation.take_heard()) == "/coffee"
+}
+
+test "one poll takes in every report that has arrived" {
+  var driver = Driver()
+  id = driver.say(message_of("green tea"))
+  Simulation.advance(1s)
+  driver.poll()
+  expect events_of(edit driver) == [:spoken(id, 0), :spoken(id, 1), :finished(id)]
+}
+
 test "canceling a message that isn't in the chip doesn't disturb the voice" {
   var driver = Driver()
   driver.say(message_of("organic jasmine"))
@@ -312,6 +329,14 @@ test "a huge word is spoken in full" {
   run_until_idle(edit driver)
   expect spelled(Simulation.take_heard()) == word
   expect events_of(edit driver) == [:spoken(id, 0), :finished(id)]
+}
+
+test "a huge backlog is spoken in order" {
+  var driver = Driver()
+  ids = List.filled_by(huge, _ => driver.say(message_of("tea")))
+  run_until_idle(edit driver)
+  expect spelled(Simulation.take_heard()) == "tea".repeat(huge)
+  expect events_of(edit driver) == ids.flat_map(id => [Event.spoken(id, 0), :finished(id)])
 }
 
 test "silence cancels each message of a huge backlog" {

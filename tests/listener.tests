@@ -25,6 +25,7 @@ pub data Request {
   // The word and the sound that come next, or none if speech has to start again.
   next: (Size, Size)? = none,
   reported: Size = 0,
+  is_interrupted: Bool = false,
   is_canceled: Bool = false,
   ended_at: Duration? = none,
 }
@@ -73,6 +74,8 @@ pub fn Listener.hear(edit self, heard: Heard) {
     return
   }
 
+  expect not request.is_interrupted
+
   // Nothing is skipped, nothing that was reported is repeated, and a price is never entered late.
   (word, sound) = request.next else (request.reported, 0)
   expect word <= request.heard_at.size and word < request.words.size
@@ -115,10 +118,15 @@ pub fn Listener.read(edit self, event: Event, now: Duration) -> MessageId? {
       request.reported += 1
     }
     :interrupted(_) => {
+      expect not request.is_interrupted
+      request.is_interrupted = true
       request.next = none
       request.starts_by = none
     }
-    :resumed(_, word) => expect word == request.reported
+    :resumed(_, word) => {
+      expect request.is_interrupted and word == request.reported
+      request.is_interrupted = false
+    }
     :finished(_) => {
       expect request.reported == request.words.size
       request.ended_at = now
