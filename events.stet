@@ -23,6 +23,7 @@ internal type Events {
   // One for each message that there has ever been, by its id. They take no memory.
   internal readonly accounts: ProofOnly<List<Account>> = proof_only([]),
 }
+  claim every method except [push, pop] { identical(@unread, old @unread) }
 
 internal fn Events.new() -> Events { Events {} }
 

@@ -214,7 +214,12 @@ pub fn Driver.poll(edit self) fails UnexpectedReport uses Chip {
 }
 
 // Returns the oldest event that hasn't been read. Events are kept until they're read.
-pub fn Driver.next_event(edit self) -> Event? { @events.pop() }
+pub fn Driver.next_event(edit self) -> Event? {
+  claim result == (old @events.unread).first()
+  claim @events.unread.size == old @events.unread.size - Int(result is not none)
+
+  @events.pop()
+}
 
 // Whether every message has ended.
 pub fn Driver.is_idle(self) -> Bool {
