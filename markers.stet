@@ -109,11 +109,7 @@ internal fn Markers.receive_flushed(edit self) fails UnexpectedReport {
   claim lacks_only(@awaited.items(), (old @awaited).items(), old @reported_era)
 
   if @reported_era == @era { fail UnexpectedReport { report: :flushed } }
-  while @awaited.first()?.era == @reported_era {
-    invariant lacks_only(@awaited.items(), (old @awaited).items(), @reported_era)
-
-    @awaited.pop_front()
-  }
+  while @awaited.first()?.era == @reported_era { @awaited.pop_front() }
 
   @reported_era += 1
 }

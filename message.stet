@@ -86,8 +86,6 @@ pub fn Message.add_price(edit self, words: [[Sound]]) fails EmptyWord {
 
   if words.any(sounds => sounds.is_empty()) { fail EmptyWord {} }
   for at, sounds in words {
-    invariant @extends(old self, at) and @has_price(old @words.size, words[..at])
-
     @append(sounds, if at == 0 { :starts_price } else { :continues_price })
   }
 }

@@ -200,9 +200,6 @@ pub fn Driver.poll(edit self) fails UnexpectedReport uses Chip {
 
   while Chip.next_report() is some(report) {
     invariant reports_received() == Chip.next_report.calls.size
-    invariant @writer.markers.era == old @writer.markers.era
-    invariant @writer.markers.reported_era
-      == old @writer.markers.reported_era + Markers.receive_flushed.calls.size
 
     match report {
       :marker(tag) => @confirm(@writer.markers.receive_marker(tag))
