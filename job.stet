@@ -24,7 +24,11 @@ internal fn Job.new(id: MessageId, take message: Message) -> Job { Job { id, mes
 
 internal fn Job.is_finished(self) -> Bool { @spoken == @message.words.size }
 
-internal fn Job.is_in_chip(self) -> Bool { @stage is :writing(_) | :written }
+internal fn Job.is_in_chip(self) -> Bool {
+  claim result == not (@stage is :waiting | :interrupted(_))
+
+  @stage is :writing(_) | :written
+}
 
 // The number of the message's sounds that have been confirmed, or written since the last flush.
 internal spec fn Job.sounds_done(self) -> Int {

@@ -96,13 +96,13 @@ pub fn Driver.say(
 ) -> ignorable MessageId uses Chip {
   claim never uses Job.confirm
   claim Int(result) == old @next_id and @next_id == old @next_id + 1
-  claim if words.word_count() > 0 {
+  claim if words.words.size > 0 {
     @lanes[Int(priority)].last() is some(job) and job.id == result and identical(job.message, words)
   }
 
   // It stops the voice just when less urgent speech is in the way.
   claim (Chip.flush called)
-    == (words.word_count() > 0
+    == (words.words.size > 0
       and any lane in 0..Int(priority) { not is_outside_chip((old @lanes)[lane].items()) })
 
   is_empty = words.word_count() == 0
@@ -153,25 +153,11 @@ pub fn Driver.cancel(edit self, id: MessageId) -> ignorable Bool uses Chip {
     any job in lane { job.id == id and job.is_in_chip() }
   }
 
-  for lane in 0..@lanes.size {
-    at = find_job(@lanes[lane], id) else continue
-
-    // No other job has this id. Saying so keeps the proof quick.
-    prove every other in 0..3 {
-      every i, each in @lanes[other] { (each.id == id) == (other == lane and i == at) }
-    }
-
-    if @lanes[lane][at].is_in_chip() { @interrupt(lane, canceled: id) }
-    job = @lanes[lane].remove(at)
-    @events.push(:canceled(id, job.spoken))
-
-    // Its account is closed, so no job that's left can have its id.
-    prove @events.accounts.get(Int(id))?.has_ended == true
-    @refill()
-    return true
-  }
-
-  false
+  (lane, at) = @find(id) else return false
+  if @lanes[lane][at].is_in_chip() { @interrupt(lane, canceled: id) }
+  @cancel_job(lane, at)
+  @refill()
+  true
 }
 
 // Reads the chip's reports, and refills its queue. If it fails, the bad report has been dropped,
@@ -227,6 +213,28 @@ pub fn Driver.is_idle(self) -> Bool {
 
 fn Driver.top_lane(self) -> Size? { @lanes.find_last_where(lane => not lane.is_empty()) }
 
+// Returns the message's lane, and its place in that.
+fn Driver.find(self, id: MessageId) -> (Size, Size)? {
+  claim if result is some((lane, at)) { lane < 3 and at < @lanes[lane].size }
+  claim every lane in 0..3 {
+    every at, job in @lanes[lane] { (job.id == id) == (result == (lane, at)) }
+  }
+
+  for lane in 0..@lanes.size {
+    if find_job(@lanes[lane], id) is some(at) { return (lane, at) }
+  }
+
+  none
+}
+
+fn Driver.cancel_job(edit self, lane: Size, at: Size) {
+  proved require lane < 3 and at < @lanes[lane].size
+  claim @events.accounts.get(Int((old @lanes)[lane][at].id))?.has_ended == true
+
+  job = @lanes[lane].remove(at)
+  @events.push(:canceled(job.id, job.spoken))
+}
+
 fn Driver.cancel_all(edit self) {
   claim every jobs in @lanes { jobs.is_empty() }
 
@@ -243,6 +251,9 @@ fn Driver.interrupt(edit self, lane: Size, canceled: MessageId? = none) {
   proved require lane < 3
     and every other in 0..3 { other == lane or is_outside_chip(@lanes[other].items()) }
   claim Chip.flush.calls.size == 1 and @has_same_jobs(old self)
+  claim @writer.markers.era == old @writer.markers.era + 1
+  claim @writer.markers.reported_era == old @writer.markers.reported_era
+  claim before Events.push(_, event) { event is :interrupted(_) }
 
   // No job carries on from sounds that the flush threw away.
   claim every jobs in @lanes { is_outside_chip(jobs.items()) }
@@ -265,6 +276,12 @@ fn Driver.confirm(edit self, mark: Mark) {
 
   // A lane is spoken in order, so if the message isn't at the front of one, it has been canceled.
   lane = @lanes.find_where(jobs => jobs.first()?.id == mark.message) else return
+
+  // No other job has this id, so no other's account changes. Saying so keeps the proof quick.
+  prove every other in 0..3 {
+    every at, each in @lanes[other] { (each.id == mark.message) == (other == lane and at == 0) }
+  }
+
   edit job = @lanes[lane][0]
   report_words(edit job, mark.words, edit @events)
   if job.is_finished() {
@@ -275,6 +292,7 @@ fn Driver.confirm(edit self, mark: Mark) {
 
 fn Driver.refill(edit self) {
   claim @has_same_jobs(old self) and @writer.has_same_eras(old @writer)
+  claim before Events.push(_, event) { event is :resumed(_, _) }
 
   lane = @top_lane() else return
   write_jobs(edit @lanes[lane], edit @writer, edit @events)
