@@ -54,12 +54,25 @@ For other hardware, provide the four operations of the `Chip` port in chip.stet.
 bench/main.stet runs a day of skimming, with two flushes a second, in about 0.3 s, including the simulated chip. With a million messages waiting, an announcement cuts in within a few microseconds.
 
 ## What's proved, and what isn't
-These are proved:
-- A message's count of spoken words only moves when `poll` has just read a marker from the chip, and only for the message that the marker was recorded for.
-- A marker that arrives ahead of a flush's acknowledgment is never matched with one that was recorded after that flush.
-- The place that's chosen to resume from is right after the last confirmed word, and never partway through a price. That a confirmation ends outside a price is checked on every call.
-- `silence` makes one call to the chip, the flush, and leaves no message waiting.
-- A refill never writes more than the chip said it had room for.
-- The function that chooses each write never puts a marker inside a word or a price, never splits a word that fits the queue, and never chooses a word until its voice is set. Carrying out those choices, and keeping track of the chip's voice, are only tested.
+These are proved, for messages of any length and any order of calls:
+- **No word is reported early.** A `:spoken` event only comes from `poll`, just after it has read a marker from the chip, and only for a word that the marker stands for.
+- **A marker stands for just the words ahead of it.** A message holds the sounds, voices and prices that were added to it. Its sounds are written in order with none left out, each behind the settings of its word's voice, even after a flush. A marker never goes inside a word or a price.
+- **Resuming skips nothing.** No message carries on from sounds that a flush threw away. It waits for that flush's acknowledgment, and starts again right after its last confirmed word, which is never partway through a price.
+- **A late marker never advances a newer message.** One that arrives ahead of a flush's acknowledgment is never matched with one written after that flush. A marker only advances the message that it was written for, and no id is used twice.
+- **Stopping.** `silence` makes one call to the chip, the flush, before it discards any message, and leaves none waiting. `cancel` flushes just when its message is in the chip, and `say` just when less urgent speech is.
+- **Priorities.** Nothing is in the chip while a more urgent message waits, or before an older one of its own priority has been written in full.
+- **Events.** Each word is reported at most once, in order. A message is only `:finished` once all its words have been reported, and the counts in `:resumed` and `:canceled` agree with those reports. No event follows either ending, and the driver is idle just when every message has had one.
+- **The chip's limits.** A refill never writes more than the chip said it had room for, and never stops inside a word that fits the queue. No marker is written again until it has been reported or flushed.
 
-The rest is only tested: what's actually heard, the events, priorities, the time to silence, and that every message ends. tests/ runs generated sessions, with stalls and slow reports, against a plain model of a listener who checks each rule in NOTES.md. Indexes and counts that aren't proved are checked at run time.
+The proofs stop at the `Chip` port. They're about what the driver writes and reads, so they only say what's heard if the chip keeps the rules in chip.stet, and nothing else uses it. They rule out wrong steps, and don't say that speech keeps moving, how long a call takes or that it never panics.
+
+These are checked at run time, and a failure panics:
+- A marker moves its message forward, and to a place outside a price.
+- The indexes and counts that `stet check -v` lists.
+
+These are only tested:
+- **The time from keypress to silence.** test/keypress.stet gives `silence`, an announcement and a `cancel` of the current message half a millisecond each to reach the chip, with a million messages waiting.
+- **That speech keeps moving:** the queue is refilled with no gaps, confirmed words are reported promptly, and every message does end.
+- Which boundaries get a marker, that `:interrupted` and `:resumed` come in turn, and the simulated chip itself.
+
+tests/ runs generated sessions, with stalls, slow reports and messages of up to about 600 words, against a plain model of a listener who checks each rule in NOTES.md. speech.tests also has a message, a word and a backlog that are each 70,000 long.
