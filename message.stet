@@ -60,7 +60,11 @@ pub EmptyWord is Shown {
   fn text(self) -> Text { "a word needs at least one sound" }
 }
 
-pub fn Message.new(voice: Voice = Voice {}) -> Message { Message { voice } }
+pub fn Message.new(voice: Voice = Voice {}) -> Message {
+  claim result.voice == voice and result.words.is_empty()
+
+  Message { voice }
+}
 
 pub fn Message.word_count(self) -> Size { @words.size }
 

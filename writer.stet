@@ -34,7 +34,9 @@ internal fn Writer.write(edit self, edit job: Job, room: Room) -> Room {
   claim before Chip.write(_) { Chip.write.calls.size < room }
   claim Chip.write.calls.size == room - result
   claim job.matches(old job) and @has_same_eras(old self)
-  claim if old job.stage is :written { job.stage is :written }
+
+  // A job that's wholly written, or is waiting for a flush's acknowledgment, is left alone.
+  claim if (old job).cursor(old @markers) is none { result == room and job.stage == old job.stage }
 
   // The message's sounds are written in order from where the job had got to, each in its word's
   // voice, and the job moves on by just those.
@@ -92,7 +94,7 @@ internal fn Writer.write(edit self, edit job: Job, room: Room) -> Room {
     invariant job.sounds_done() == (old job).sounds_done() + sounds_written()
     invariant @voice == voice_after(old @voice, Chip.write.calls)
     invariant Markers.place.calls.size == markers_written()
-    invariant if old job.stage is :written { job.stage is :written }
+    invariant if (old job).cursor(old @markers) is none { left == room }
     invariant if left == room { identical(job, old job) and identical(self, old self) }
     invariant if job.stage is :written and old job.stage is not :written {
       last Markers.place(_, _, words) returned _ and words == job.message.words.size
