@@ -114,6 +114,21 @@ test "a stray report is a failure, and advances nothing" {
   expect events_of(edit driver) == [:spoken(id, 0), :finished(id)]
 }
 
+test "a burst of stray reports doesn't break a word" {
+  word = "x".repeat(40)
+  var driver = Driver()
+  driver.say(message_of(word, Voice { speed: 15 }))
+  for _ in 0..20 {
+    Simulation.advance(25ms)
+    Chip.next_report.answer_next(:flushed)
+    expect driver.poll() fails UnexpectedReport { .. }
+  }
+
+  run_for(edit driver, 1s)
+  heard = Simulation.take_heard()
+  expect spelled(heard) == word and has_no_gap(heard)
+}
+
 test "silence stops the voice within the chip's fade, and cancels everything" {
   var driver = Driver()
   first = driver.say(message_of("green tea from Japan"))
