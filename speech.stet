@@ -165,6 +165,9 @@ pub fn Driver.cancel(edit self, id: MessageId) -> ignorable Bool uses Chip {
 pub fn Driver.poll(edit self) fails UnexpectedReport uses Chip {
   claim never uses Chip.flush
 
+  // Whatever the chip reports, and whether or not that's a failure, its queue is then refilled.
+  claim after Chip.next_report returned _ { Driver.refill called }
+
   // Words are only confirmed by a marker that the chip has just reported.
   claim never uses Job.confirm except [Driver.confirm]
   claim before Driver.confirm(_, mark) {
