@@ -5,7 +5,7 @@
 
 pub module
 
-import ./chip { Chip }
+import ./chip { Chip, Report }
 import ./events { Events }
 import ./job { Job }
 import ./lane {
@@ -161,7 +161,7 @@ pub fn Driver.cancel(edit self, id: MessageId) -> ignorable Bool uses Chip {
 }
 
 // Reads the chip's reports, and refills its queue. If it fails, the bad report has been dropped,
-// and the next call carries on.
+// the queue has still been refilled, and the next call reads on from there.
 pub fn Driver.poll(edit self) fails UnexpectedReport uses Chip {
   claim never uses Chip.flush
 
@@ -190,9 +190,9 @@ pub fn Driver.poll(edit self) fails UnexpectedReport uses Chip {
   while Chip.next_report() is some(report) {
     invariant reports_received() == Chip.next_report.calls.size
 
-    match report {
-      :marker(tag) => @confirm(@writer.markers.receive_marker(tag))
-      :flushed => @writer.markers.receive_flushed()
+    @receive(report) catch e {
+      @refill()
+      fail e
     }
   }
 
@@ -271,6 +271,13 @@ fn Driver.interrupt(edit self, lane: Size, canceled: MessageId? = none) {
   era = @writer.markers.era
   @writer.flush()
   interrupt_jobs(edit @lanes[lane], era, canceled, edit @events)
+}
+
+fn Driver.receive(edit self, report: Report) {
+  match report {
+    :marker(tag) => @confirm(@writer.markers.receive_marker(tag))
+    :flushed => @writer.markers.receive_flushed()
+  }
 }
 
 fn Driver.confirm(edit self, mark: Mark) {
