@@ -98,6 +98,27 @@ test "a word of any length is spoken in one piece" {
   expect spelled(heard) == "has{word}too" and has_no_gap(heard) and driver.is_idle()
 }
 
+test "a silent chip starts at once on a word that only fits without its settings" {
+  var driver = Driver()
+  driver.say(message_of("x".repeat(queue_size - each(0, 1)), Voice { pitch: 1, speed: 15 }))
+  expect not Chip.is_silent()
+}
+
+test "a word that fills the queue is at most one poll late, even if a marker has just come free" {
+  Chip.report_delay = 225ms
+  var driver = Driver(), details = message_of("a b cdef ghij", Voice { speed: 15 })
+  details.voice.pitch = 1
+  details.add_word("x".repeat(queue_size))
+  driver.say(details)
+  for _ in 0..40 {
+    Simulation.advance(20ms)
+    driver.poll()
+  }
+
+  heard = Simulation.take_heard()
+  expect heard[9].end == 250ms and heard[10].start == 260ms
+}
+
 test "an empty message finishes at once" {
   var driver = Driver()
   id = driver.say(Message())
