@@ -164,9 +164,13 @@ fn random_size(edit rng: random.Rng) -> WordSize {
   rng.between(1, longest)
 }
 
+fn random_voice(edit rng: random.Rng) -> Voice {
+  Voice { pitch: u8(rng.below(16)), speed: u8(rng.between(8, 15)) }
+}
+
 fn random_part(edit rng: random.Rng) -> Part {
   match rng.below(6) {
-    0 => :voice(Voice { pitch: u8(rng.below(16)), speed: u8(rng.between(8, 15)) })
+    0 => :voice(random_voice(edit rng))
     1 => :price(List.filled_by(rng.between(1, 3), _ => random_size(edit rng)))
     else => :word(random_size(edit rng))
   }
@@ -219,25 +223,29 @@ test "long messages keep the rules from their first word to their last" {
   session.finish()
 }
 
+fn message_of(parts: [Part], sounds_of: fn(WordSize) -> List<Sound>) -> Message {
+  var message = Message()
+  for part in parts {
+    match part {
+      :voice(voice) => message.voice = voice
+      :word(size) => message.add_word(sounds_of(size))
+      :price(sizes) => message.add_price(sizes.map(sounds_of).map(sounds => sounds[..]))
+    }
+  }
+
+  message
+}
+
 // A word that nearly fills the queue can't be written until the entries ahead of it have gone, and
-// may then start one poll late. Those sizes are in the sessions above.
+// may then start one poll late. The next test has those sizes.
 fn sounds_that_fit(size: WordSize) -> List<Sound> {
   List.filled(if queue_size - 3 < size <= queue_size { queue_size - 3 } else { size }, u8(1))
 }
 
 test "a caller that polls on time hears no gap" (parts: Parts, delay: u8) {
-  var message = Message()
-  for part in parts {
-    match part {
-      :voice(voice) => message.voice = voice
-      :word(size) => message.add_word(sounds_that_fit(size))
-      :price(sizes) => message.add_price(sizes.map(sounds_that_fit).map(sounds => sounds[..]))
-    }
-  }
-
   var driver = Driver()
   with Chip, Simulation = SimulatedChip(4ms * Int(delay)) {
-    driver.say(message)
+    driver.say(message_of(parts, sounds_that_fit))
     while not driver.is_idle() {
       Simulation.advance(23ms)
       driver.poll()
@@ -245,5 +253,33 @@ test "a caller that polls on time hears no gap" (parts: Parts, delay: u8) {
 
     heard = Simulation.take_heard()
     for at in 1..heard.size { expect heard[at].start == heard[at - 1].end }
+  }
+}
+
+// Changes of voice, and words of about the queue's size, are what compete for its room.
+fn tight_part(edit rng: random.Rng) -> Part {
+  match rng.below(4) {
+    0 => :voice(random_voice(edit rng))
+    1 => :word(rng.between(queue_size - 3, queue_size + 1))
+    else => random_part(edit rng)
+  }
+}
+
+// So no pause outlasts the next poll, whatever the words' sizes and however late that poll is.
+test "no call leaves the chip silent partway through a message" (seed: u64) {
+  var rng = random.new(seed), driver = Driver(), chip = SimulatedChip(1ms * rng.below(400))
+  parts = List.filled_by(rng.below(40), _ => tight_part(edit rng))
+  with Chip = edit chip {
+    driver.say(message_of(parts, size => List.filled(size, u8(1))))
+  }
+
+  var has_fallen_silent = false
+  while not driver.is_idle() {
+    if chip.is_silent() { has_fallen_silent = true }
+    with Chip, Simulation = edit chip {
+      Simulation.advance(1ms * rng.between(1, if rng.chance(0.1) { 1000 } else { 25 }))
+      expect Simulation.take_heard().is_empty() or not has_fallen_silent
+      driver.poll()
+    }
   }
 }
