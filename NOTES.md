@@ -23,5 +23,5 @@ SPEC.md names no real chip and leaves these open. Each says what the driver does
 - Canceling a message that's in the chip flushes it, so another message that's in there with it goes back to its last confirmed word.
 - Less urgent speech starts or resumes only once the more urgent has been confirmed or canceled, so there's a pause of one report's delay after an announcement.
 - A message that has been written waits for a free marker before the next one follows it.
-- A word of 14 to 16 sounds nearly fills the queue, so it may start one poll late.
+- A word of 14 to 16 sounds nearly fills the queue, so it may start one poll late if the chip is still making a sound, or fading after a flush.
 - A report that isn't due makes `poll` fail with `UnexpectedReport`, and is dropped. That poll still refills the queue, and leaves any later reports for the next.

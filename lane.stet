@@ -1,14 +1,19 @@
 // Works through a lane, which is the jobs of one priority in the order that they were given.
 
-import ./chip { Chip }
+import ./chip { Chip, Room }
 import ./events { Account, Events }
 import ./job { Job }
 import ./markers { Era }
 import ./message { MessageId }
 import ./writer { Writer }
 
-// Each job that's wholly written holds a marker, so this looks at only the first few.
-internal fn write_jobs(edit jobs: Deque<Job>, edit writer: Writer, edit events: Events) {
+// Writes what the chip has room for, and returns how much room that was. Each job that's wholly
+// written holds a marker, so this looks at only the first few.
+internal fn write_jobs(
+  edit jobs: Deque<Job>,
+  edit writer: Writer,
+  edit events: Events,
+) -> ignorable Room {
   proved require is_written_in_order(jobs.items()) and agrees_with(jobs.items(), events.accounts)
   claim is_written_in_order(jobs.items()) and are_same_jobs(jobs.items(), (old jobs).items())
   claim events.accounts == old events.accounts and writer.has_same_eras(old writer)
@@ -18,7 +23,8 @@ internal fn write_jobs(edit jobs: Deque<Job>, edit writer: Writer, edit events: 
     last Chip.room returned room and Chip.write.calls.size < room
   }
 
-  var room = Chip.room()
+  offered = Chip.room()
+  var room = offered
   for at in 0..jobs.size {
     invariant last Chip.room returned offered and Chip.write.calls.size + room == offered
     invariant is_written_in_order(jobs.items()) and are_same_jobs(jobs.items(), (old jobs).items())
@@ -31,6 +37,8 @@ internal fn write_jobs(edit jobs: Deque<Job>, edit writer: Writer, edit events: 
     if was_interrupted and job.is_in_chip() { events.push(:resumed(job.id, job.spoken)) }
     if job.stage is not :written { break }
   }
+
+  offered
 }
 
 // Notes that a flush has ended this era. A job that's about to be canceled gets no event.

@@ -5,7 +5,7 @@
 
 pub module
 
-import ./chip { Chip, Report }
+import ./chip { Chip, Report, queue_size }
 import ./events { Events }
 import ./job { Job }
 import ./lane {
@@ -305,7 +305,11 @@ fn Driver.refill(edit self) {
   claim before Events.push(_, event) { event is :resumed(_, _) }
 
   lane = @top_lane() else return
-  write_jobs(edit @lanes[lane], edit @writer, edit @events)
+  room = write_jobs(edit @lanes[lane], edit @writer, edit @events)
+
+  // If the queue had run dry, the chip may have taken in settings and markers at once, and have
+  // room now for a word that didn't fit behind them.
+  if room == queue_size { write_jobs(edit @lanes[lane], edit @writer, edit @events) }
 }
 
 // Whether the same messages are waiting, with the same words confirmed.
