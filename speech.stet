@@ -231,7 +231,8 @@ fn Driver.find(self, id: MessageId) -> (Size, Size)? {
 }
 
 fn Driver.cancel_job(edit self, lane: Size, at: Size) {
-  proved require lane < 3 and at < @lanes[lane].size
+  // The chip would go on to speak whatever was left in it.
+  proved require lane < 3 and at < @lanes[lane].size and not @lanes[lane][at].is_in_chip()
   claim @events.accounts.get(Int((old @lanes)[lane][at].id))?.has_ended == true
 
   job = @lanes[lane].remove(at)

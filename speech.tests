@@ -302,6 +302,16 @@ test "canceling a message that isn't in the chip doesn't disturb the voice" {
     == "organicjasmine" + ["bravodelta", "alphadelta", "alphabravo"][at]
 }
 
+test "a waiting message is never heard once it's canceled, even if there's now room for it" {
+  var driver = Driver()
+  driver.say(message_of("organic jasmine"))
+  second = driver.say(message_of("coffee"))
+  Simulation.advance(600ms)
+  driver.cancel(second)
+  run_for(edit driver, 2s)
+  expect spelled(Simulation.take_heard()) == "organicjasmine"
+}
+
 test "canceling a message that shares the chip loses no word of the other" {
   var driver = Driver()
   driver.say(message_of("hot tea"))

@@ -13,8 +13,9 @@ type Part = word(WordSize) | price(PriceSizes) | voice(Voice)
 type Parts = List<Part> where it.size <= 12
 type CallMicros = Int where 0 <= it <= 500
 
-// The numbers of `poll`, `stall` and `slow_reports` are times, in units of 4 ms. That of `say_long`
-// is a seed.
+// The numbers of `poll`, `stall`, `wait` and `slow_reports` are times, in units of 4 ms. That of
+// `say_long` is a seed. After `wait`, the next call finds a chip that has moved on since its last
+// poll.
 type Action =
   | say(Priority, Parts)
   | say_long(Priority, u8)
@@ -22,6 +23,7 @@ type Action =
   | cancel(u8)
   | poll(u8)
   | stall(u8)
+  | wait(u8)
   | slow_reports(u8)
 
 type Actions = List<Action> where it.size <= 30
@@ -43,6 +45,11 @@ fn Session.observe(edit self) -> List<MessageId> {
   }
 
   canceled
+}
+
+fn Session.wait(edit self, time: Duration) {
+  with Simulation = edit @chip { Simulation.advance(time) }
+  expect @observe().is_empty()
 }
 
 fn Session.wait_and_poll(edit self, time: Duration) {
@@ -139,6 +146,7 @@ fn Session.act(edit self, action: Action) {
     :cancel(choice) => @cancel(choice)
     :poll(time) => for _ in 0..time / 3 { @wait_and_poll(12ms) }
     :stall(time) => @wait_and_poll(4ms * Int(time))
+    :wait(time) => @wait(4ms * Int(time))
     :slow_reports(time) => @chip.report_delay = @listener.least_delay + 4ms * Int(time)
   }
 
@@ -177,13 +185,14 @@ fn random_part(edit rng: random.Rng) -> Part {
 }
 
 fn random_action(edit rng: random.Rng) -> Action {
-  match rng.below(16) {
+  match rng.below(19) {
     0..=4 =>
       :say(Priority.all[rng.below(3)], List.filled_by(rng.below(9), _ => random_part(edit rng)))
     5 => :silence
     6 | 7 => :cancel(u8(rng.below(256)))
     8 => :stall(u8(rng.below(256)))
     9 => :slow_reports(u8(if rng.chance(0.5) { rng.below(256) } else { 0 }))
+    10..=12 => :wait(u8(rng.below(if rng.chance(0.5) { 256 } else { 20 })))
     else => :poll(u8(rng.below(100)))
   }
 }
