@@ -85,6 +85,10 @@ pub unique type Driver {
       }
     }
   }
+  // No message is dropped unless the caller asks.
+  claim every pub method except [silence, cancel] {
+    before Events.push(_, event) { event is not :canceled(_, _) }
+  }
 
 pub fn Driver.new() -> Driver { Driver {} }
 
@@ -147,6 +151,9 @@ pub fn Driver.silence(edit self) uses Chip {
 pub fn Driver.cancel(edit self, id: MessageId) -> ignorable Bool uses Chip {
   claim never uses Job.confirm
   claim result == (old self).has_job(id) and not @has_job(id)
+  claim before Events.push(_, event) {
+    if event is :canceled(dropped, _) { dropped == id }
+  }
 
   // It stops the voice just when that message is in the chip.
   claim (Chip.flush called) == any lane in old @lanes {
