@@ -18,7 +18,7 @@ pub type Event =
 // What the caller has been told about a message, which has this many words and went in this lane.
 internal spec data Account { lane: Int, words: Int, reported: Int = 0, has_ended: Bool = false }
 
-internal type Events {
+internal unique type Events {
   internal readonly unread: Deque<Event> = Deque(),
   // One for each message that there has ever been, by its id. They take no memory.
   internal readonly accounts: ProofOnly<List<Account>> = proof_only([]),

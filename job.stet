@@ -10,7 +10,8 @@ internal type Stage =
   | written           // All of it has been written, including its last marker.
   | interrupted(Era)  // The flush that ended this era took it out of the chip.
 
-internal type Job {
+// It's unique, since sounds that were written from a copy would be written again.
+internal unique type Job {
   internal readonly id: MessageId,
   internal readonly message: Message,
   // The number of words that the chip has confirmed.

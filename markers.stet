@@ -21,7 +21,7 @@ pub UnexpectedReport is Shown {
   fn text(self) -> Text { "the speech chip sent a report that wasn't due: {@report}" }
 }
 
-internal type Markers {
+internal unique type Markers {
   // The era of what's written now.
   internal readonly era: Era = 0,
   // The era of the next report.

@@ -304,7 +304,7 @@ fn Driver.confirm(edit self, mark: Mark) {
   report_words(edit job, mark.words, edit @events)
   if job.is_finished() {
     @events.push(:finished(job.id))
-    @lanes[lane].pop_front()
+    _ = @lanes[lane].pop_front()
   }
 }
 

@@ -6,7 +6,8 @@ import ./job { Job }
 import ./markers { Markers }
 import ./message { Message, sounds_in }
 
-internal type Writer {
+// It mirrors the chip, so it's unique: what was written through a copy would be forgotten.
+internal unique type Writer {
   internal markers: Markers = Markers(),
   // The voice that the chip will have when it reaches the end of its queue.
   voice: Voice = Voice {},
