@@ -282,6 +282,8 @@ fn Driver.interrupt(edit self, lane: Size, canceled: MessageId? = none) {
 }
 
 fn Driver.receive(edit self, report: Report) {
+  claim after Markers.receive_marker returned mark { Driver.confirm(_, mark) called }
+
   match report {
     :marker(tag) => @confirm(@writer.markers.receive_marker(tag))
     :flushed => @writer.markers.receive_flushed()
@@ -292,13 +294,11 @@ fn Driver.confirm(edit self, mark: Mark) {
   // A marker advances no message but its own.
   claim before Job.confirm(job, words) { job.id == mark.message and words == mark.words }
 
-  // A lane is spoken in order, so if the message isn't at the front of one, it has been canceled.
-  lane = @lanes.find_where(jobs => jobs.first()?.id == mark.message) else return
+  // It's only ignored if that message has ended.
+  claim (Job.confirm called) == (old self).has_job(mark.message)
 
-  // No other job has this id, so no other's account changes. Saying so keeps the proof quick.
-  prove every other in 0..3 {
-    every at, each in @lanes[other] { (each.id == mark.message) == (other == lane and at == 0) }
-  }
+  (lane, at) = @find(mark.message) else return
+  if at > 0 { panic("a lane is spoken in order") }
 
   edit job = @lanes[lane][0]
   report_words(edit job, mark.words, edit @events)
