@@ -44,14 +44,16 @@ None of them waits.
 | `driver.poll()` | Reads the chip's reports and refills its queue. Call it at least once for each sound, which is every 25 ms at full speed. |
 | `driver.next_event()` | Returns `:spoken(id, word)`, `:interrupted(id)`, `:resumed(id, word)`, `:finished(id)` or `:canceled(id, words_spoken)`. |
 
+Keep one `Driver` for as long as the chip is on, and call `silence` to start afresh. A new one would take the old one's late markers for its own, and report words that haven't been spoken. Events are kept until they're read.
+
 For other hardware, provide the four operations of the `Chip` port in chip.stet.
 
 ## How it works
 - **Markers** go after each word while there are plenty, and are spread out as they run short. The last one is kept for a price's edge or a message's end, and none goes inside a price. Speech resumes from the last marker that the chip reported, so it may repeat a few words.
 - **Late markers** are told from new ones by counting the chip's acknowledgments of flushes. So new speech can reuse every marker at once, and a late one still counts for the interrupted message that it came from.
-- **From keypress to silence** takes one call to the chip, which `silence` makes before any other work, and then the chip's fade, which is 2 ms in the simulation.
+- **From keypress to silence** takes one call to the chip, which `silence` makes before any other work, and then the chip's fade, which is 2 ms in the simulation. A key that's pressed during another of the driver's calls waits for it. A `poll` makes at most 35 calls to the chip, and one more for each report.
 
-bench/main.stet runs a day of skimming, with two flushes a second, in about 0.3 s, including the simulated chip. With a million messages waiting, an announcement cuts in within a few microseconds.
+bench/main.stet runs a day of skimming, with two flushes a second, in about 0.3 s, including the simulated chip. With a million messages waiting, an announcement cuts in within a few microseconds, though canceling one from the middle takes milliseconds, and a `say` that has to enlarge the backlog can take tens of them.
 
 ## What's proved, and what isn't
 These are proved, for messages of any length and any order of calls:
@@ -59,7 +61,7 @@ These are proved, for messages of any length and any order of calls:
 - **A marker stands for just the words ahead of it.** A message holds the sounds, voices and prices that were added to it. Its sounds are written in order with none left out, each behind the settings of its word's voice, even after a flush. A marker never goes inside a word or a price.
 - **Resuming skips nothing.** No message carries on from sounds that a flush threw away. It waits for that flush's acknowledgment, and starts again right after its last confirmed word, which is never partway through a price.
 - **A late marker never advances a newer message.** One that arrives ahead of a flush's acknowledgment is never matched with one written after that flush. A marker only advances the message that it was written for, and no id is used twice.
-- **Stopping.** `silence` makes one call to the chip, the flush, before it discards any message, and leaves none waiting. `cancel` flushes just when its message is in the chip, and `say` just when less urgent speech is.
+- **Stopping.** `silence` makes one call to the chip, the flush, before it discards any message, and leaves none waiting. `cancel` flushes just when its message is in the chip, and leaves none of it there. `say` flushes just when less urgent speech is in the chip. A message is only canceled by `silence`, or by `cancel` with its id.
 - **Priorities.** Nothing is in the chip while a more urgent message waits, or before an older one of its own priority has been written in full.
 - **Events.** Each word is reported at most once, in order. A message is only `:finished` once all its words have been reported, and the counts in `:resumed` and `:canceled` agree with those reports. No event follows either ending, and the driver is idle just when every message has had one.
 - **The chip's limits.** A refill never writes more than the chip said it had room for, and never stops inside a word that fits the queue. No marker is written again until it has been reported or flushed.
@@ -67,12 +69,13 @@ These are proved, for messages of any length and any order of calls:
 The proofs stop at the `Chip` port. They're about what the driver writes and reads, so they only say what's heard if the chip keeps the rules in chip.stet, and nothing else uses it. They rule out wrong steps, and don't say that speech keeps moving, how long a call takes or that it never panics.
 
 These are checked at run time, and a failure panics:
-- A marker moves its message forward, and to a place outside a price.
+- A marker for a message that hasn't ended is for the oldest of its priority, and moves it forward to a place outside a price. It's proved that no such marker is ignored.
 - The indexes and counts that `stet check -v` lists.
 
 These are only tested:
 - **The time from keypress to silence.** test/keypress.stet gives `silence`, an announcement and a `cancel` of the current message half a millisecond each to reach the chip, with a million messages waiting.
-- **That speech keeps moving:** the queue is refilled with no gaps, confirmed words are reported promptly, and every message does end.
+- **That speech keeps moving:** the queue is refilled with no gaps, no call leaves the chip silent partway through a message, confirmed words are reported promptly, and every message does end. All that's proved is that every `poll` tries a refill, even if it fails.
+- That a faulty chip's reports can't make the driver panic.
 - Which boundaries get a marker, that `:interrupted` and `:resumed` come in turn, and the simulated chip itself.
 
 tests/ runs generated sessions, with stalls, slow reports and messages of up to about 600 words, against a plain model of a listener who checks each rule in NOTES.md. speech.tests also has a message, a word and a backlog that are each 70,000 long.
