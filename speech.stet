@@ -186,6 +186,7 @@ pub fn Driver.poll(edit self) fails UnexpectedReport uses Chip {
     last Chip.next_report returned some(:marker(reported)) and reported == tag
   }
 
+  claim after Markers.receive_marker returned mark { Driver.confirm(_, mark) called }
   claim before Markers.receive_flushed(_) { last Chip.next_report returned some(:flushed) }
   claim before Chip.next_report { reports_received() == Chip.next_report.calls.size }
   claim reports_received() == Chip.next_report.calls.size - Int(succeeds)
@@ -282,8 +283,6 @@ fn Driver.interrupt(edit self, lane: Size, canceled: MessageId? = none) {
 }
 
 fn Driver.receive(edit self, report: Report) {
-  claim after Markers.receive_marker returned mark { Driver.confirm(_, mark) called }
-
   match report {
     :marker(tag) => @confirm(@writer.markers.receive_marker(tag))
     :flushed => @writer.markers.receive_flushed()
