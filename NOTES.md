@@ -1,28 +1,51 @@
 # Notes
 
 ## Open questions
-SPEC.md names no real chip and leaves these open. Each says what the driver does today.
-
-- **How does the chip tell a late marker from a new one?** It's taken to acknowledge each flush on the same line as its markers, and that line may be slow but never loses, repeats or reorders a report. A chip without that acknowledgment would need another scheme in markers.stet. If the line does lose a marker, progress stops until the next flush. If it loses an acknowledgment, the driver stays out of step until the chip is powered on again with a new driver. Recovering would take numbered acknowledgments, or a time limit on reports.
-- **May a program replace its driver while the chip stays on?** No. The new driver can't tell what the old one left on the line, so a late marker would advance its first message. Allowing it would take a reset that empties the line, or numbered acknowledgments.
-- **Does a keypress silence urgent announcements too?** Yes. `silence` cancels everything, and `cancel` drops one message.
-- **What of a word that's longer than the chip's queue?** It can't be queued whole, and refusing it would lose words from an ingredient list, so it's streamed. It has a gap only if the caller stops polling for as long as the queue lasts.
-- **Is a short pause better than the risk of a broken word?** Yes. A word of 14 to 16 sounds nearly fills the queue, and waits until it fits. So it may start one poll late if the chip is still making a sound, or fading after a flush, even in an announcement. Streaming it would end the pause, but a late poll could then break it.
+- **May a quick move take back one that went beyond the last section?** No. The first finishes the message, and any that were made behind it are dropped with no event, though the driver couldn't yet know to refuse them. So the message ends just as it would with prompt reports, but a shopper who overshoots can't come back to it.
 
 ## Rules that must always hold
-1. I'm never told that a word was spoken before the chip has confirmed it.
-2. When speech resumes, I miss no words, and I hear an interrupted price again from its beginning.
+1. I'm never told that a word was spoken before the chip has confirmed it, that time. A word that I hear again is confirmed again.
+2. I miss only the words that I chose to skip. When speech resumes, I hear an interrupted price again from its beginning.
 3. A late marker from speech that I canceled never advances a newer message.
-4. When I press a key the voice stops at once, however much was waiting, and what I canceled never comes back.
+4. When I press a key the voice stops at once, however much was waiting, and what I canceled never comes back. A move or a pause stops it as promptly.
 5. I hear each word in one piece, at the pitch and speed that were asked for, even after a flush.
 6. An urgent announcement never waits for less urgent speech.
 7. Every message ends exactly once, as finished or as canceled.
+8. After a move, the next thing I hear of that message is the place that I asked for, in its own voice. No late marker shifts it from there.
+9. While paused I hear only urgent speech, and nothing is lost.
 
 ## Other rules
-- A word with no sounds is refused with `EmptyWord`. A message with no words finishes at once, and interrupts nothing.
-- A price's words are reported together, once the last has been confirmed.
-- A canceled message's count of words is what had been confirmed by then. A few more may have been heard, and are never reported.
-- Canceling a message that's in the chip flushes it, so another message that's in there with it goes back to its last confirmed word.
-- Less urgent speech starts or resumes only once the more urgent has been confirmed or canceled, so there's a pause of one report's delay after an announcement.
-- A message that has been written waits for a free marker before the next one follows it.
+### The chip
+- The chip acknowledges each flush on the same line as its markers. That line may be slow, but never loses, repeats or reorders a report.
+- A chip has one driver for as long as it's on.
 - A report that isn't due makes `poll` fail with `UnexpectedReport`, and is dropped. That poll still refills the queue, and leaves any later reports for the next.
+
+### Speaking
+- A word with no sounds is refused with `EmptyWord`. A message with no words finishes at once, even during a pause, and interrupts nothing.
+- A word that's longer than the chip's queue is streamed. It has a gap only if the caller stops polling for as long as the queue lasts.
+- A short pause is better than a broken word. A word of 14 to 16 sounds nearly fills the queue, and waits until it fits. So it may start one poll late if the chip is still making a sound, or fading after a flush, even in an announcement.
+- A price's words are reported together, once the last has been confirmed.
+- Less urgent speech starts or resumes only once the more urgent has been confirmed or canceled, so there's a pause of one report's delay after an announcement.
+- A message or a section that has been written waits for a free marker before the next one follows it.
+
+### Canceling
+- A keypress silences urgent speech too, and ends a pause.
+- The count in a canceled or resumed event is the word that the message had got to, by reports and reported moves. A few more may have been heard before a cancel, and are never reported.
+- Canceling drops any move that hasn't been reported yet.
+- Canceling a message that's in the chip flushes it, so another message that's in there with it goes back to its last confirmed word.
+
+### Sections and moves
+- A section can begin before any word or price. One that gets no words doesn't count, so a plain message is one section.
+- A move by sections leads to a section's start. Before the first means the first, and beyond the last finishes the message. A move to a word inside a price leads to the price's first word.
+- A move is refused, and changes nothing, if the message has ended or has no such word.
+- Sections count from the one that was sounding at the call, however late the reports are. If the message wasn't sounding, they count from where it would have started or resumed. While it waits for a marker at a section's end, that's still the section just heard.
+- Quick moves apply in order, each from where the last one led.
+- If late reports show that the message had been heard to its end, it finishes and its moves are dropped.
+- Moving a message that's in the chip stops the voice, and interrupts whatever is in there. Moving any other disturbs no speech. A moved message keeps its priority and its turn.
+- A move is reported with the word that it led to, or the number of words if it went beyond the last section. That comes after the words confirmed from before it, and words are then reported in order from there.
+- If the message has just been taken out of the chip, its move is reported when that flush is acknowledged, so the voice goes on after one report's delay. Any other move is reported at once. A message that's moved before it has started gets no interrupted or resumed event.
+
+### Pausing
+- Pausing interrupts low and normal speech and holds it, along with any that's said later. Going on resumes it as after an announcement. Urgent speech is neither cut nor held.
+- Pausing twice, or going on when not paused, does nothing.
+- Moves and cancels work during a pause, and held messages keep the driver from being idle.
