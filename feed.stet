@@ -21,10 +21,12 @@ const even_spacing = queue_size / marker_count
 
 // Says whether a boundary gets a marker, given how many are free. Each word gets one while there
 // are plenty. As they run short they're spread out, and the last is kept for a boundary that
-// matters more. Speech never resumes inside a price, because no marker is ever put there.
+// matters more. Speech never resumes inside a price, because no marker is ever put there. A
+// section's end always gets one, since that's how a move knows which section was sounding.
 table is_worth_marking(boundary: Boundary, free: MarkerCount, is_far_from_last: Bool) -> Bool {
   :inside_price  | _     | _     => false
   :message_end   | _     | _     => true
+  :section_end   | _     | _     => true
   :price_edge    | 0     | _     => false
   :price_edge    | _     | _     => true
   :between_words | 0..=1 | _     => false
@@ -61,9 +63,12 @@ internal fn next_step(
       and (cursor.sounds + count == word.end - word.start or word.end - word.start > queue_size)
   }
 
-  // An empty queue is always given something, unless all that's left is the last marker.
+  // An empty queue is always given something, unless a message or a section needs its last marker.
   claim if result is :wait and room == queue_size {
-    cursor.words == message.words.size and free == 0
+    free == 0
+      and cursor.sounds == 0
+      and cursor.unmarked > 0
+      and (cursor.words == message.words.size or message.breaks.has(cursor.words))
   }
 
   if room == 0 { return :wait }

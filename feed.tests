@@ -47,3 +47,12 @@ test "the end of a message waits for a marker" {
   expect step_at(Cursor { words: 5, unmarked: 28 }, 9, 0) == :wait
   expect step_at(Cursor { words: 5, unmarked: 28 }, 9, 1) == :marker
 }
+
+test "the end of a section waits for a marker" {
+  var message = offer()
+  message.begin_section()
+  message.add_word("nuts")
+  cursor = Cursor { words: 5, unmarked: 28 }
+  expect next_step(message, cursor, Voice {}, 9, 0) == :wait
+  expect next_step(message, cursor, Voice {}, 9, 1) == :marker
+}

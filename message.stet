@@ -12,7 +12,7 @@ internal type Role = plain | starts_price | continues_price
 internal data Word { start: Size, end: Size, voice: Voice, role: Role } where start < end
 
 // What lies between two words.
-internal type Boundary = inside_price | between_words | price_edge | message_end
+internal type Boundary = inside_price | between_words | price_edge | section_end | message_end
 
 // A list of words, which are numbered from 0 in the order that they're added.
 pub type Message {
@@ -20,12 +20,20 @@ pub type Message {
   pub voice: Voice,
   internal readonly sounds: List<Sound> = [],
   internal readonly words: List<Word> = [],
+  // The number of words ahead of each section but the first. The last may have no words yet.
+  internal readonly breaks: List<Size> = [],
 }
   claim every word in @words { word.end <= @sounds.size }
   claim if @words.size > 0 { @words[0].role is not :continues_price }
   // The words share out the sounds in order, with none left over.
   claim every at, word in @words { word.start == sounds_in(@words, at) }
   claim sounds_in(@words, @words.size) == @sounds.size
+  // No section ahead of a break is empty, and no break is inside a price.
+  claim every later, word in @breaks {
+    0 < word <= @words.size
+      and @words.get(word)?.role != :continues_price
+      and every at in 0..later { @breaks[at] < word }
+  }
 
 // The number of sounds in the first `count` words.
 internal spec fn sounds_in(words: [Word], count: Int) -> Int { words.get(count - 1)?.end else 0 }
@@ -51,6 +59,7 @@ spec fn Message.extends(self, earlier: Message, count: Int) -> Bool {
     and earlier.words.is_prefix_of(@words)
     and earlier.sounds.is_prefix_of(@sounds)
     and @voice == earlier.voice
+    and @breaks == earlier.breaks
 }
 
 // A word has no sounds, so the chip could never confirm that it had spoken it.
@@ -61,7 +70,7 @@ pub EmptyWord is Shown {
 }
 
 pub fn Message.new(voice: Voice = Voice {}) -> Message {
-  claim result.voice == voice and result.words.is_empty()
+  claim result.voice == voice and result.words.is_empty() and result.breaks.is_empty()
 
   Message { voice }
 }
@@ -94,9 +103,20 @@ pub fn Message.add_price(edit self, words: [[Sound]]) fails EmptyWord {
   }
 }
 
+// Makes the next word or price the start of a section, which a move can lead to. A section that
+// gets no words doesn't count.
+pub fn Message.begin_section(edit self) {
+  claim identical(self, Message { ..old self, breaks: @breaks })
+  claim every word in 1..=@words.size {
+    @breaks.has(word) == (word == @words.size or (old @breaks).has(word))
+  }
+
+  if @words.size > (@breaks.last() else 0) { @breaks.push(@words.size) }
+}
+
 fn Message.append(edit self, sounds: [Sound], role: Role) {
   require not sounds.is_empty()
-  require role is not :continues_price or @words.size > 0
+  require role is not :continues_price or @words.size > (@breaks.last() else 0)
 
   start = @sounds.size
   @sounds.extend(sounds)
@@ -108,11 +128,16 @@ internal fn Message.can_start_at(self, word: Size) -> Bool {
   word == @words.size or (word < @words.size and @words[word].role is not :continues_price)
 }
 
+// Returns the number of the section that has this word, counting from 0.
+fn Message.section_of(self, word: Size) -> Size { @breaks.partition_point(start => start <= word) }
+
 // Returns what comes after the first `count` words.
 internal fn Message.boundary_after(self, count: Size) -> Boundary {
   require 1 <= count <= @words.size
+  claim (result is :section_end) == (count < @words.size and @breaks.has(count))
 
   next = @words.get(count) else return :message_end
+  if @breaks.get(@section_of(count - 1)) == count { return :section_end }
   match next.role {
     :continues_price => :inside_price
     :starts_price => :price_edge

@@ -28,3 +28,18 @@ test "an empty word is refused, and leaves no part of its price behind" {
   expect message.add_price(["four", ""]) fails EmptyWord {}
   expect message.word_count() == 0
 }
+
+test "a section that gets no words doesn't count" {
+  var message = Message()
+  message.begin_section()
+  message.add_word("tea")
+  message.begin_section()
+  message.add_price([])
+  message.begin_section()
+  message.add_price(["four", "ten"])
+  message.add_word("now")
+  message.begin_section()
+  expect List.filled_by(4, word => message.section_of(word)) == [0, 1, 1, 1]
+  expect List.filled_by(4, at => message.boundary_after(at + 1))
+    == [:section_end, :inside_price, :price_edge, :message_end]
+}

@@ -3,11 +3,13 @@ import ./simulator { Heard, SimulatedChip, Simulation, fade_time }
 
 with Chip, Simulation = SimulatedChip()
 
-// Each letter is a sound. A price is written as "$four-ten".
+// Each letter is a sound. A price is written as "$four-ten", and "|" begins a section.
 fn message_of(text: Str, voice: Voice = Voice {}) -> Message {
   var built = Message(voice)
   for word in text.words() {
-    if word.strip_prefix("$") is some(price) {
+    if word == "|" {
+      built.begin_section()
+    } else if word.strip_prefix("$") is some(price) {
       built.add_price(price.bytes.split('-').list())
     } else {
       built.add_word(word)
@@ -80,6 +82,24 @@ test "speech goes on while every marker is in use" {
   expect spelled(heard) == "teaoneten".repeat(10) and has_no_gap(heard)
   run_for(edit driver, 15s)
   expect events_of(edit driver).size == 31 and driver.is_idle()
+}
+
+test "sections are spoken with no gaps while there are markers for them" {
+  var driver = Driver()
+  driver.say(message_of("| green tea | | only $four-ten | $two-ten |"))
+  run_for(edit driver, 2s)
+  heard = Simulation.take_heard()
+  expect spelled(heard) == "greenteaonlyfourtentwoten" and has_no_gap(heard) and driver.is_idle()
+}
+
+test "a section waits for a free marker" {
+  Chip.report_delay = 10s
+  var driver = Driver()
+  driver.say(message_of("a | b | c | d | e | f"))
+  run_for(edit driver, 10s)
+  expect spelled(Simulation.take_heard()) == "abcde"
+  run_for(edit driver, 200ms)
+  expect spelled(Simulation.take_heard()) == "f"
 }
 
 test "if polling stops, speech stops between words" {
