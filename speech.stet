@@ -51,6 +51,7 @@ pub unique type Driver {
   writer: Writer = Writer(),
   events: Events = Events(),
   next_id: Int = 0,
+  is_paused: Bool = false,
 }
   // No id is used twice, so a marker can only ever name the message that it was written for.
   claim every lane in @lanes { has_rising_ids(lane.items()) }
@@ -73,6 +74,9 @@ pub unique type Driver {
     }
   }
   claim every lane in @lanes { is_written_in_order(lane.items()) }
+  // Only urgent speech is in the chip during a pause, which lasts until the caller ends it.
+  claim if @is_paused { not @has_in_chip_below(:urgent) }
+  claim every pub method except [pause, go_on, silence] { @is_paused == old @is_paused }
   // The messages that haven't had their last event are just those that are still here.
   claim @events.accounts.size == @next_id
   claim every lane in @lanes { agrees_with(lane.items(), @events.accounts) }
@@ -105,17 +109,10 @@ pub fn Driver.say(
   }
 
   // It stops the voice just when less urgent speech is in the way.
-  claim (Chip.flush called)
-    == (words.words.size > 0
-      and any lane in 0..Int(priority) { not is_outside_chip((old @lanes)[lane].items()) })
+  claim (Chip.flush called) == (words.words.size > 0 and (old self).has_in_chip_below(priority))
 
   is_empty = words.word_count() == 0
-  if not is_empty
-      and @top_lane() is some(top)
-      and top < Int(priority)
-      and @lanes[top][0].is_in_chip() {
-    @interrupt(top)
-  }
+  if not is_empty { @interrupt_below(priority) }
 
   id = MessageId(@next_id)
   @next_id += 1
@@ -130,12 +127,13 @@ pub fn Driver.say(
   id
 }
 
-// Stops the voice and cancels every message. Call it on a keypress.
+// Stops the voice, cancels every message and ends a pause. Call it on a keypress.
 pub fn Driver.silence(edit self) uses Chip {
   claim Chip.flush.calls.size == 1
   claim never uses Chip except [Chip.flush]
   claim never uses Job.confirm
   claim every lane in @lanes { lane.is_empty() }
+  claim not @is_paused
 
   // The flush comes first, so the time to silence doesn't depend on how much was waiting.
   claim before Driver.cancel_all(driver) {
@@ -144,6 +142,7 @@ pub fn Driver.silence(edit self) uses Chip {
 
   @writer.flush()
   @cancel_all()
+  @is_paused = false
 }
 
 // Cancels one message, and returns false if it had already ended. The chip can only drop its whole
@@ -165,6 +164,30 @@ pub fn Driver.cancel(edit self, id: MessageId) -> ignorable Bool uses Chip {
   @cancel_job(lane, at)
   @refill()
   true
+}
+
+// Interrupts low and normal speech, and holds it, along with any that's said later.
+pub fn Driver.pause(edit self) uses Chip {
+  claim @is_paused and @has_same_jobs(old self)
+  claim never uses Chip except [Chip.flush]
+  claim if old @is_paused { identical(self, old self) }
+
+  // It stops the voice just when that isn't urgent.
+  claim (Chip.flush called) == (old self).has_in_chip_below(:urgent)
+
+  @interrupt_below(:urgent)
+  @is_paused = true
+}
+
+// Ends a pause. What was held resumes as it does after an announcement.
+pub fn Driver.go_on(edit self) uses Chip {
+  claim not @is_paused and @has_same_jobs(old self)
+  claim never uses Chip.flush
+  claim if not old @is_paused { identical(self, old self) }
+
+  if not @is_paused { return }
+  @is_paused = false
+  @refill()
 }
 
 // Reads the chip's reports, and refills its queue. If it fails, the bad report has been dropped,
@@ -257,6 +280,13 @@ fn Driver.cancel_all(edit self) {
   }
 }
 
+// Flushes the chip if what's in it is less urgent than this.
+fn Driver.interrupt_below(edit self, priority: Priority) {
+  if @top_lane() is some(top) and top < Int(priority) and @lanes[top][0].is_in_chip() {
+    @interrupt(top)
+  }
+}
+
 // Flushes the chip, and leaves the lane's jobs to resume later. One that's about to be canceled
 // gets no event.
 fn Driver.interrupt(edit self, lane: Size, canceled: MessageId? = none) {
@@ -312,6 +342,7 @@ fn Driver.refill(edit self) {
   claim before Events.push(_, event) { event is :resumed(_, _) }
 
   lane = @top_lane() else return
+  if @is_paused and lane < Int(Priority.urgent) { return }
   room = write_jobs(edit @lanes[lane], edit @writer, edit @events)
 
   // If the queue had run dry, the chip may have taken in settings and markers at once, and have
@@ -324,6 +355,10 @@ spec fn Driver.has_same_jobs(self, other: Driver) -> Bool {
   @events.accounts == other.events.accounts and every lane in 0..3 {
     are_same_jobs(@lanes[lane].items(), other.lanes[lane].items())
   }
+}
+
+spec fn Driver.has_in_chip_below(self, priority: Priority) -> Bool {
+  any lane in 0..Int(priority) { not is_outside_chip(@lanes[lane].items()) }
 }
 
 spec fn Driver.has_job(self, id: MessageId) -> Bool {

@@ -35,6 +35,8 @@ pub data Listener {
   least_delay: Duration,
   requests: List<Request> = [],
   last_end: Duration = 0ms,
+  // When the chip should have known of the pause, if there is one.
+  paused_at: Duration? = none,
 }
 
 pub fn Listener.unended(self) -> List<Request> { @requests.filter(each => each.ended_at is none) }
@@ -53,10 +55,17 @@ pub fn Listener.cancel(edit self, id: MessageId, deadline: Duration) {
   request.ended_at = deadline
 }
 
+pub fn Listener.is_holding(self, priority: Priority) -> Bool {
+  @paused_at is not none and priority is not :urgent
+}
+
 pub fn Listener.hear(edit self, heard: Heard) {
   at = @requests.find_where(each => each.codes.has(heard.sound))
     else panic("a sound was heard long after its message had ended")
   @expect_turn(@requests[at], heard.start)
+  if @paused_at is some(pause) and @requests[at].priority is not :urgent {
+    expect heard.end <= pause + fade_time
+  }
 
   edit request = @requests[at]
   if request.ended_at is some(end) { expect request.is_canceled and heard.end <= end + fade_time }

@@ -21,6 +21,8 @@ type Action =
   | say_long(Priority, u8)
   | silence
   | cancel(u8)
+  | pause
+  | go_on
   | poll(u8)
   | stall(u8)
   | wait(u8)
@@ -92,6 +94,7 @@ fn Session.say_in(edit self, take codes: List<Sound>, priority: Priority, parts:
 
   // If nothing is ahead of it, and its first word fits beside two settings, it starts at once.
   starts_now = @listener.unended().all(other => Int(other.priority) < Int(priority))
+    and not @listener.is_holding(priority)
     and words.first() is some(first)
     and first.sounds.size <= queue_size - 2
   starts_by = if starts_now { some(@chip.now + fade_time + @call_time * 5) } else { none }
@@ -127,6 +130,19 @@ fn Session.silence(edit self) {
   for id in ids { @listener.cancel(id, @chip.now + @call_time) }
   with Chip = edit @chip { @driver.silence() }
   expect @observe().sorted() == ids
+  @listener.paused_at = none
+}
+
+fn Session.pause(edit self) {
+  if @listener.paused_at is none { @listener.paused_at = @chip.now + @call_time }
+  with Chip = edit @chip { @driver.pause() }
+  expect @observe().is_empty()
+}
+
+fn Session.go_on(edit self) {
+  @listener.paused_at = none
+  with Chip = edit @chip { @driver.go_on() }
+  expect @observe().is_empty()
 }
 
 fn Session.cancel(edit self, choice: u8) {
@@ -144,6 +160,8 @@ fn Session.act(edit self, action: Action) {
     :say_long(priority, seed) => @say_long(priority, seed)
     :silence => @silence()
     :cancel(choice) => @cancel(choice)
+    :pause => @pause()
+    :go_on => @go_on()
     :poll(time) => for _ in 0..time / 3 { @wait_and_poll(12ms) }
     :stall(time) => @wait_and_poll(4ms * Int(time))
     :wait(time) => @wait(4ms * Int(time))
@@ -153,8 +171,9 @@ fn Session.act(edit self, action: Action) {
   expect @driver.is_idle() == @listener.unended().is_empty()
 }
 
-// Left alone, every message ends.
+// Left alone, and not paused, every message ends.
 fn Session.finish(edit self) {
+  @go_on()
   deadline = @chip.now + 5m * (1 + @long_count())
   while not @driver.is_idle() and @chip.now < deadline { @wait_and_poll(50ms) }
   @wait_and_poll(5s)
@@ -185,7 +204,7 @@ fn random_part(edit rng: random.Rng) -> Part {
 }
 
 fn random_action(edit rng: random.Rng) -> Action {
-  match rng.below(19) {
+  match rng.below(22) {
     0..=4 =>
       :say(Priority.all[rng.below(3)], List.filled_by(rng.below(9), _ => random_part(edit rng)))
     5 => :silence
@@ -193,6 +212,8 @@ fn random_action(edit rng: random.Rng) -> Action {
     8 => :stall(u8(rng.below(256)))
     9 => :slow_reports(u8(if rng.chance(0.5) { rng.below(256) } else { 0 }))
     10..=12 => :wait(u8(rng.below(if rng.chance(0.5) { 256 } else { 20 })))
+    13 => :pause
+    14 | 15 => :go_on
     else => :poll(u8(rng.below(100)))
   }
 }
