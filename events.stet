@@ -16,7 +16,7 @@ pub type Event =
   | canceled(MessageId, Size)
 
 // What the caller has been told about a message, which has this many words and went in this lane.
-internal spec data Account { lane: Int, words: Int, reported: Int = 0, has_ended: Bool = false }
+internal spec data Account { lane: Int, words: Int, position: Int = 0, has_ended: Bool = false }
 
 internal unique type Events {
   internal readonly unread: Deque<Event> = Deque(),
@@ -38,9 +38,9 @@ internal fn Events.push(edit self, event: Event) {
   proved require @accounts.get(subject(event)) is some(account)
     and not account.has_ended
     and match event {
-      :spoken(_, word) => word == account.reported and word < account.words
-      :resumed(_, count) | :canceled(_, count) => count == account.reported
-      :finished(_) => account.reported == account.words
+      :spoken(_, word) => word == account.position and word < account.words
+      :resumed(_, count) | :canceled(_, count) => count == account.position
+      :finished(_) => account.position == account.words
       :interrupted(_) => true
     }
 
@@ -67,7 +67,7 @@ spec fn subject(event: Event) -> Int {
 
 spec fn Account.after(self, event: Event) -> Account {
   match event {
-    :spoken(_, _) => Account { ..self, reported: @reported + 1 }
+    :spoken(_, _) => Account { ..self, position: @position + 1 }
     :finished(_) | :canceled(_, _) => Account { ..self, has_ended: true }
     :interrupted(_) | :resumed(_, _) => self
   }

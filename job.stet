@@ -14,16 +14,16 @@ internal type Stage =
 internal unique type Job {
   internal readonly id: MessageId,
   internal readonly message: Message,
-  // The number of words that the chip has confirmed.
-  internal readonly spoken: Size = 0,
+  // The word that it has got to, which is the next one to be reported.
+  internal readonly position: Size = 0,
   internal readonly stage: Stage = :waiting,
 }
-  claim @message.can_start_at(@spoken)
+  claim @message.can_start_at(@position)
   claim if @stage is :writing(cursor) { cursor.is_resting_place(@message) }
 
 internal fn Job.new(id: MessageId, take message: Message) -> Job { Job { id, message } }
 
-internal fn Job.is_finished(self) -> Bool { @spoken == @message.words.size }
+internal fn Job.is_finished(self) -> Bool { @position == @message.words.size }
 
 internal fn Job.is_in_chip(self) -> Bool {
   claim result == not (@stage is :waiting | :interrupted(_))
@@ -34,7 +34,7 @@ internal fn Job.is_in_chip(self) -> Bool {
 // The number of the message's sounds that have been confirmed, or written since the last flush.
 internal spec fn Job.sounds_done(self) -> Int {
   match @stage {
-    :waiting | :interrupted(_) => sounds_in(@message.words, @spoken)
+    :waiting | :interrupted(_) => sounds_in(@message.words, @position)
     :writing(cursor) => sounds_in(@message.words, cursor.words) + cursor.sounds
     :written => @message.sounds.size
   }
@@ -42,7 +42,7 @@ internal spec fn Job.sounds_done(self) -> Int {
 
 // Whether the two differ in nothing but their stage.
 internal spec fn Job.matches(self, other: Job) -> Bool {
-  @id == other.id and @spoken == other.spoken and identical(@message, other.message)
+  @id == other.id and @position == other.position and identical(@message, other.message)
 }
 
 // Records that the message has been written up to the cursor.
@@ -60,16 +60,16 @@ internal fn Job.interrupt(edit self, era: Era) { @stage = :interrupted(era) }
 
 // Records that the chip has spoken the first `words` words.
 internal fn Job.confirm(edit self, words: Size) {
-  require @spoken < words and @message.can_start_at(words)
+  require @position < words and @message.can_start_at(words)
 
-  @spoken = words
+  @position = words
 }
 
 // Returns where to write from, or none if there's nothing to write now.
 internal fn Job.cursor(self, markers: Markers) -> Cursor? {
   // Speech starts again right after the last confirmed word, and never partway through a price.
   claim if not @is_in_chip() and result is some(start) {
-    start.words == @spoken
+    start.words == @position
       and start.sounds == 0
       and @message.words.get(start.words)?.role != :continues_price
   }
@@ -79,10 +79,10 @@ internal fn Job.cursor(self, markers: Markers) -> Cursor? {
     == (@stage is :written or (@stage is :interrupted(era) and era >= markers.reported_era))
 
   match @stage {
-    :waiting => Cursor { words: @spoken }
+    :waiting => Cursor { words: @position }
     :writing(cursor) => cursor
     :written => none
     // Until the chip acknowledges the flush, a late marker may still show that more was heard.
-    :interrupted(era) => if markers.is_settled(era) { Cursor { words: @spoken } } else { none }
+    :interrupted(era) => if markers.is_settled(era) { Cursor { words: @position } } else { none }
   }
 }

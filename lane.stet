@@ -34,7 +34,7 @@ internal fn write_jobs(
     edit job = jobs[at]
     was_interrupted = job.stage is :interrupted(_)
     room = writer.write(edit job, room)
-    if was_interrupted and job.is_in_chip() { events.push(:resumed(job.id, job.spoken)) }
+    if was_interrupted and job.is_in_chip() { events.push(:resumed(job.id, job.position)) }
     if job.stage is not :written { break }
   }
 
@@ -76,13 +76,13 @@ internal fn report_words(edit job: Job, words: Size, edit events: Events) {
   claim job.id == old job.id
     and job.stage == old job.stage
     and identical(job.message, old job.message)
-  claim job.spoken == words
-  claim events.accounts == with_reported(old events.accounts, job.id, words)
+  claim job.position == words
+  claim events.accounts == with_position(old events.accounts, job.id, words)
 
-  first = job.spoken
+  first = job.position
   job.confirm(words)
   for word in first..words {
-    invariant events.accounts == with_reported(old events.accounts, job.id, word)
+    invariant events.accounts == with_position(old events.accounts, job.id, word)
 
     events.push(:spoken(job.id, word))
   }
@@ -137,12 +137,12 @@ internal spec fn agrees_with(jobs: [Job], accounts: [Account]) -> Bool {
     accounts.get(Int(job.id)) is some(account)
       and not account.has_ended
       and account.words == job.message.words.size
-      and account.reported == job.spoken
-      and account.reported < account.words
+      and account.position == job.position
+      and account.position < account.words
   }
 }
 
-spec fn with_reported(accounts: [Account], id: MessageId, reported: Int) -> [Account] {
+spec fn with_position(accounts: [Account], id: MessageId, position: Int) -> [Account] {
   account = accounts.get(Int(id)) else return accounts
-  accounts.with_item_at(Int(id), Account { ..account, reported })
+  accounts.with_item_at(Int(id), Account { ..account, position })
 }

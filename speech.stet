@@ -267,7 +267,7 @@ fn Driver.cancel_job(edit self, lane: Size, at: Size) {
   claim @events.accounts.get(Int((old @lanes)[lane][at].id))?.has_ended == true
 
   job = @lanes[lane].remove(at)
-  @events.push(:canceled(job.id, job.spoken))
+  @events.push(:canceled(job.id, job.position))
 }
 
 fn Driver.cancel_all(edit self) {
@@ -276,7 +276,7 @@ fn Driver.cancel_all(edit self) {
   for lane in reverse 0..@lanes.size {
     invariant every higher in lane..3 { @lanes[higher].is_empty() }
 
-    while @lanes[lane].pop_front() is some(job) { @events.push(:canceled(job.id, job.spoken)) }
+    while @lanes[lane].pop_front() is some(job) { @events.push(:canceled(job.id, job.position)) }
   }
 }
 
