@@ -14,6 +14,13 @@ internal data Word { start: Size, end: Size, voice: Voice, role: Role } where st
 // What lies between two words.
 internal type Boundary = inside_price | between_words | price_edge | section_end | message_end
 
+pub type Move =
+  // To a section's start: 1 is the next, -1 the previous, and 0 this one again. Before the first
+  // means the first, and beyond the last finishes the message.
+  | by_sections(Int)
+  // To the word with this number, or to the first word of the price that it's in.
+  | to_word(Int)
+
 // A list of words, which are numbered from 0 in the order that they're added.
 pub type Message {
   // The voice for the words that are added next.
@@ -142,5 +149,32 @@ internal fn Message.boundary_after(self, count: Size) -> Boundary {
     :continues_price => :inside_price
     :starts_price => :price_edge
     :plain => if @words[count - 1].role is :plain { :between_words } else { :price_edge }
+  }
+}
+
+// Whether the move leads anywhere. Only one to a word that isn't there doesn't.
+internal fn Message.allows(self, move: Move) -> Bool {
+  match move {
+    :by_sections(_) => true
+    :to_word(word) => 0 <= word < @words.size
+  }
+}
+
+// Returns the word that a move leads to from this one, or the number of words if it goes beyond
+// the last section.
+internal fn Message.destination(self, from: Size, move: Move) -> Size {
+  proved require from < @words.size and @allows(move)
+  claim @can_start_at(result)
+
+  match move {
+    :by_sections(count) => {
+      // The count may be any Int, so it's compared before it's added.
+      section = @section_of(from)
+      if count <= -section { return 0 }
+      if count > @breaks.size - section { return @words.size }
+      @breaks[section + count - 1]
+    }
+    :to_word(word) => @words[..word + 1].find_last_where(each => each.role is not :continues_price)
+      else panic("a message doesn't start inside a price")
   }
 }

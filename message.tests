@@ -43,3 +43,36 @@ test "a section that gets no words doesn't count" {
   expect List.filled_by(4, at => message.boundary_after(at + 1))
     == [:section_end, :inside_price, :price_edge, :message_end]
 }
+
+fn product() -> Message {
+  var message = Message()
+  for word in ["green", "tea"] { message.add_word(word) }
+  message.begin_section()
+  message.add_word("only")
+  message.add_price(["four", "ninety"])
+  message.begin_section()
+  for word in ["contains", "nuts"] { message.add_word(word) }
+  message
+}
+
+test "a move by sections leads to a section's start, or to the end" {
+  var message = product()
+  if each(false, true) { message.begin_section() }
+  counts = [Int.min_value(), -2, -1, 0, 1, 2, 3, Int.max_value()]
+  from = each(0..7)
+  expect counts.map(count => message.destination(from, :by_sections(count))) == match from {
+    0 | 1 => [0, 0, 0, 0, 2, 5, 7, 7]
+    2..=4 => [0, 0, 0, 2, 5, 7, 7, 7]
+    else => [0, 0, 2, 5, 7, 7, 7, 7]
+  }
+}
+
+test "a move to a word leads there, or to the start of its price" {
+  from = each(0..7)
+  expect List.filled_by(7, word => product().destination(from, :to_word(word)))
+    == [0, 1, 2, 3, 3, 5, 6]
+}
+
+test "a move to a word that isn't there isn't allowed" {
+  expect not product().allows(:to_word(each(Int.min_value(), -1, 7, Int.max_value())))
+}
