@@ -3,16 +3,20 @@
 import ./message { MessageId }
 
 pub type Event =
-  // The chip has confirmed the word with this number. Each word is reported once, in order.
+  // The chip has confirmed the word with this number. Words are reported in order, from the start
+  // or from the latest move.
   | spoken(MessageId, Size)
   // The message was taken out of the chip. Words that had been heard may still be reported.
   | interrupted(MessageId)
   // An interrupted message is going back into the chip, from the word with this number.
   | resumed(MessageId, Size)
-  // Every word has been spoken. It's the message's last event.
+  // A move led to the word with this number, or to the number of words if it went beyond the last
+  // section.
+  | moved(MessageId, Size)
+  // The message has been spoken or moved to its end. It's the message's last event.
   | finished(MessageId)
-  // The message was dropped after this many words had been confirmed. It's the message's last
-  // event.
+  // The message was dropped when reports and moves had got it to the word with this number. It's
+  // the message's last event.
   | canceled(MessageId, Size)
 
 // What the caller has been told about a message, which has this many words and went in this lane.
@@ -33,13 +37,14 @@ internal fn Events.open(edit self, lane: Size, words: Size) {
 }
 
 internal fn Events.push(edit self, event: Event) {
-  // Nothing follows a message's end, and its words are reported once each, in order. It's only
-  // finished when all of them have been, and the counts in other events agree with those reports.
+  // Nothing follows a message's end, and its words are reported in order from the latest move. It's
+  // only finished when those have got to its end, and the counts in other events agree with them.
   proved require @accounts.get(subject(event)) is some(account)
     and not account.has_ended
     and match event {
       :spoken(_, word) => word == account.position and word < account.words
       :resumed(_, count) | :canceled(_, count) => count == account.position
+      :moved(_, word) => word <= account.words and account.position < account.words
       :finished(_) => account.position == account.words
       :interrupted(_) => true
     }
@@ -60,14 +65,15 @@ internal fn Events.pop(edit self) -> Event? {
 
 spec fn subject(event: Event) -> Int {
   match event {
-    :spoken(id, _) | :interrupted(id) | :resumed(id, _) | :finished(id) | :canceled(id, _) =>
-      Int(id)
+    :spoken(id, _) | :interrupted(id) | :resumed(id, _) | :moved(id, _) => Int(id)
+    :finished(id) | :canceled(id, _) => Int(id)
   }
 }
 
 spec fn Account.after(self, event: Event) -> Account {
   match event {
     :spoken(_, _) => Account { ..self, position: @position + 1 }
+    :moved(_, word) => Account { ..self, position: word }
     :finished(_) | :canceled(_, _) => Account { ..self, has_ended: true }
     :interrupted(_) | :resumed(_, _) => self
   }

@@ -2,7 +2,7 @@
 
 import ./feed { Cursor }
 import ./markers { Era, Markers }
-import ./message { Message, MessageId, sounds_in }
+import ./message { Message, MessageId, Move, sounds_in }
 
 internal type Stage =
   | waiting
@@ -17,9 +17,14 @@ internal unique type Job {
   // The word that it has got to, which is the next one to be reported.
   internal readonly position: Size = 0,
   internal readonly stage: Stage = :waiting,
+  // The moves that have been accepted but not yet made, oldest first.
+  internal readonly moves: List<Move> = [],
 }
   claim @message.can_start_at(@position)
   claim if @stage is :writing(cursor) { cursor.is_resting_place(@message) }
+  claim every move in @moves { @message.allows(move) }
+  // Once a move has been accepted, none of the message is in the chip until it has been made.
+  claim @moves.is_empty() or not @is_in_chip()
 
 internal fn Job.new(id: MessageId, take message: Message) -> Job { Job { id, message } }
 
@@ -29,6 +34,16 @@ internal fn Job.is_in_chip(self) -> Bool {
   claim result == not (@stage is :waiting | :interrupted(_))
 
   @stage is :writing(_) | :written
+}
+
+// Whether the chip has nothing more to report about it, so that its position is certain.
+internal fn Job.is_settled(self, markers: Markers) -> Bool {
+  match @stage {
+    :waiting => true
+    :writing(_) | :written => false
+    // Until the chip acknowledges the flush, a late marker may still show that more was heard.
+    :interrupted(era) => markers.is_settled(era)
+  }
 }
 
 // The number of the message's sounds that have been confirmed, or written since the last flush.
@@ -42,47 +57,73 @@ internal spec fn Job.sounds_done(self) -> Int {
 
 // Whether the two differ in nothing but their stage.
 internal spec fn Job.matches(self, other: Job) -> Bool {
-  @id == other.id and @position == other.position and identical(@message, other.message)
+  @id == other.id
+    and @position == other.position
+    and @moves == other.moves
+    and identical(@message, other.message)
 }
 
 // Records that the message has been written up to the cursor.
 internal fn Job.advance(edit self, cursor: Cursor) {
-  proved require cursor.is_resting_place(@message)
+  proved require cursor.is_resting_place(@message) and @moves.is_empty()
 
   @stage = :writing(cursor)
 }
 
 // Records that the message's last marker has been written.
-internal fn Job.finish_writing(edit self) { @stage = :written }
+internal fn Job.finish_writing(edit self) {
+  proved require @moves.is_empty()
+
+  @stage = :written
+}
 
 // Records that the flush which ended this era took the message out of the chip.
 internal fn Job.interrupt(edit self, era: Era) { @stage = :interrupted(era) }
 
-// Records that the chip has spoken the first `words` words.
+// Records that the chip has spoken up to the end of the first `words` words.
 internal fn Job.confirm(edit self, words: Size) {
   require @position < words and @message.can_start_at(words)
 
   @position = words
 }
 
+// Keeps a move until the job is settled.
+internal fn Job.add_move(edit self, move: Move) {
+  proved require @message.allows(move) and not @is_in_chip()
+
+  @moves.push(move)
+}
+
+internal fn Job.take_moves(edit self) -> List<Move> { replace(edit @moves, []) }
+
+internal fn Job.make_move(edit self, move: Move) {
+  proved require @message.allows(move) and not @is_in_chip() and not @is_finished()
+
+  @position = @message.destination(@position, move)
+}
+
 // Returns where to write from, or none if there's nothing to write now.
 internal fn Job.cursor(self, markers: Markers) -> Cursor? {
-  // Speech starts again right after the last confirmed word, and never partway through a price.
+  // Speech starts again at the job's position, and never partway through a price.
   claim if not @is_in_chip() and result is some(start) {
     start.words == @position
       and start.sounds == 0
       and @message.words.get(start.words)?.role != :continues_price
   }
 
-  // It only waits for the chip's word on how much was heard.
+  // It only waits for the chip's word on how much was heard, and for the moves that need that.
   claim (result is none)
-    == (@stage is :written or (@stage is :interrupted(era) and era >= markers.reported_era))
+    == (@stage is :written
+      or (@stage is :interrupted(era) and era >= markers.reported_era)
+      or not @moves.is_empty())
 
   match @stage {
-    :waiting => Cursor { words: @position }
     :writing(cursor) => cursor
     :written => none
-    // Until the chip acknowledges the flush, a late marker may still show that more was heard.
-    :interrupted(era) => if markers.is_settled(era) { Cursor { words: @position } } else { none }
+    :waiting | :interrupted(_) => if @is_settled(markers) and @moves.is_empty() {
+      Cursor { words: @position }
+    } else {
+      none
+    }
   }
 }

@@ -88,6 +88,24 @@ internal fn report_words(edit job: Job, words: Size, edit events: Events) {
   }
 }
 
+// Makes the job's moves in order, and reports each. Any after one that finishes it are dropped.
+internal fn report_moves(edit job: Job, edit events: Events) {
+  proved require agrees_with([job], events.accounts) and not job.is_in_chip()
+  claim job.id == old job.id
+    and job.stage == old job.stage
+    and identical(job.message, old job.message)
+  claim job.moves.is_empty()
+  claim events.accounts == with_position(old events.accounts, job.id, job.position)
+
+  for move in job.take_moves() {
+    invariant events.accounts == with_position(old events.accounts, job.id, job.position)
+
+    if job.is_finished() { break }
+    job.make_move(move)
+    events.push(:moved(job.id, job.position))
+  }
+}
+
 // A lane's ids go up, so this is a binary search.
 internal fn find_job(jobs: Deque<Job>, id: MessageId) -> Size? {
   proved require has_rising_ids(jobs.items())
@@ -131,7 +149,7 @@ internal spec fn is_written_in_order(jobs: [Job]) -> Bool {
   }
 }
 
-// Whether each job has words left, and the caller has been told of just those that were confirmed.
+// Whether each job has words left, and the caller has been told just where it has got to.
 internal spec fn agrees_with(jobs: [Job], accounts: [Account]) -> Bool {
   every job in jobs {
     accounts.get(Int(job.id)) is some(account)

@@ -10,7 +10,7 @@ import ./events { Events }
 import ./job { Job }
 import ./lane {
   agrees_with, are_same_jobs, find_job, has_rising_ids, interrupt_jobs, is_outside_chip,
-  is_written_in_order, report_words, write_jobs,
+  is_written_in_order, report_moves, report_words, write_jobs,
 }
 import ./markers { Mark, Markers }
 import ./message
@@ -35,6 +35,7 @@ claim never uses Events.pop except [Driver.next_event]
 
 pub type Message = message.Message
 pub type MessageId = message.MessageId
+pub type Move = message.Move
 pub type Event = events.Event
 pub type EmptyWord = message.EmptyWord
 pub type UnexpectedReport = markers.UnexpectedReport
@@ -162,6 +163,19 @@ pub fn Driver.cancel(edit self, id: MessageId) -> ignorable Bool uses Chip {
   (lane, at) = @find(id) else return false
   if @lanes[lane][at].is_in_chip() { @interrupt(lane, canceled: id) }
   @cancel_job(lane, at)
+  @refill()
+  true
+}
+
+// Moves a message, which keeps its priority and its turn. It returns false, and changes nothing, if
+// the message has ended or has no such word. If the message is in the chip, whatever is in there is
+// interrupted, and the move is made once the chip has reported how much was heard.
+pub fn Driver.move(edit self, id: MessageId, move: Move) -> ignorable Bool uses Chip {
+  (lane, at) = @find(id) else return false
+  if not @lanes[lane][at].message.allows(move) { return false }
+  if @lanes[lane][at].is_in_chip() { @interrupt(lane) }
+  @lanes[lane][at].add_move(move)
+  @make_moves(lane, at)
   @refill()
   true
 }
@@ -315,7 +329,10 @@ fn Driver.interrupt(edit self, lane: Size, canceled: MessageId? = none) {
 fn Driver.receive(edit self, report: Report) {
   match report {
     :marker(tag) => @confirm(@writer.markers.receive_marker(tag))
-    :flushed => @writer.markers.receive_flushed()
+    :flushed => {
+      @writer.markers.receive_flushed()
+      @make_waiting_moves()
+    }
   }
 }
 
@@ -334,6 +351,30 @@ fn Driver.confirm(edit self, mark: Mark) {
   if job.is_finished() {
     @events.push(:finished(job.id))
     _ = @lanes[lane].pop_front()
+  }
+}
+
+// Makes a job's moves if it's settled, and returns whether they finished it.
+fn Driver.make_moves(edit self, lane: Size, at: Size) -> ignorable Bool {
+  proved require lane < 3 and at < @lanes[lane].size
+
+  edit job = @lanes[lane][at]
+  if not job.is_settled(@writer.markers) { return false }
+  report_moves(edit job, edit @events)
+  if not job.is_finished() { return false }
+  @events.push(:finished(job.id))
+  _ = @lanes[lane].remove(at)
+  true
+}
+
+// Makes the moves that were waiting for a flush's acknowledgment, even in a lane that isn't being
+// spoken. Only a job that has been in the chip has those, so this looks at only the first few.
+fn Driver.make_waiting_moves(edit self) {
+  for lane in 0..@lanes.size {
+    var at: Size = 0
+    while at < @lanes[lane].size and @lanes[lane][at].stage is not :waiting {
+      if not @make_moves(lane, at) { at += 1 }
+    }
   }
 }
 

@@ -429,6 +429,180 @@ test "canceling during a pause doesn't end it, and silencing does" {
   expect spelled(Simulation.take_heard()) == "milk"
 }
 
+test "a move counts from the section that was sounding, though no word has been confirmed" {
+  Chip.report_delay = 200ms
+  var driver = Driver()
+  id = say_product(edit driver)
+  run_for(edit driver, 210ms)
+  expect driver.next_event() is none and driver.move(id, :by_sections(1))
+  Simulation.advance(2ms)
+  expect Chip.is_silent() and spelled(Simulation.take_heard()) == "GRENTEAS/"
+
+  Simulation.advance(3ms)
+  run_for(edit driver, 1s)
+  heard = Simulation.take_heard()
+  expect spelled(heard) == "WITHnuts" and heard.all(sound => sound.voice == skimming)
+  expect events_of(edit driver) == [
+    :interrupted(id),
+    :spoken(id, 0),
+    :spoken(id, 1),
+    :moved(id, 5),
+    :resumed(id, 5),
+    :spoken(id, 5),
+    :spoken(id, 6),
+    :finished(id),
+  ]
+}
+
+test "a move back repeats words, and reports them again" {
+  (count, word) = each((0, 2), (-1, 0), (-5, 0))
+  var driver = Driver()
+  id = say_product(edit driver)
+  run_for(edit driver, 450ms)
+  expect driver.move(id, :by_sections(count))
+  run_for(edit driver, 1s)
+  expect spelled(Simulation.take_heard())
+    == "GRENTEASonlyFOURni/" + "GRENTEASonlyFOURnineWITHnuts"[4 * word..]
+  expect events_of(edit driver)[3..]
+    == [Event.interrupted(id), :moved(id, word), :resumed(id, word)] + spoken_to_end(id, word)
+}
+
+// Says the product with reports 200 ms late, and makes these moves 10 ms apart, from 50 ms.
+fn skim_quickly(edit driver: Driver, moves: [Move]) -> MessageId {
+  id = say_product(edit driver)
+  run_for(edit driver, 50ms)
+  for move in moves {
+    expect driver.move(id, move)
+    run_for(edit driver, 10ms)
+  }
+
+  run_for(edit driver, 2s)
+  id
+}
+
+test "quick moves apply in order" {
+  Chip.report_delay = 200ms
+  var driver = Driver()
+  id = skim_quickly(edit driver, [each(:by_sections(1), :to_word(2)), :by_sections(1)])
+  expect spelled(Simulation.take_heard()) == "GR/WITHnuts" and Chip.flush.calls.size == 1
+  expect events_of(edit driver)
+    == [Event.interrupted(id), :moved(id, 2), :moved(id, 5), :resumed(id, 5)] + spoken_to_end(id, 5)
+}
+
+test "a move beyond the last section finishes the message, whatever moves are behind it" {
+  Chip.report_delay = 200ms
+  var driver = Driver(), moves = List.filled(3, Move.by_sections(1))
+  if each(false, true) { moves.push(:by_sections(-1)) }
+  id = skim_quickly(edit driver, moves)
+  expect spelled(Simulation.take_heard()) == "GR/" and driver.is_idle()
+  expect events_of(edit driver)
+    == [:interrupted(id), :moved(id, 2), :moved(id, 5), :moved(id, 7), :finished(id)]
+}
+
+test "a move to a word starts its price, and one to no word or an ended message is refused" {
+  var driver = Driver()
+  id = say_product(edit driver)
+  run_for(edit driver, 550ms)
+  _ = events_of(edit driver)
+  expect not driver.move(id, :to_word(each(7, -1))) and Chip.flush.calls.is_empty()
+  run_for(edit driver, 10ms)
+  expect driver.move(id, :to_word(4))
+  run_for(edit driver, 1s)
+  expect spelled(Simulation.take_heard()) == "GRENTEASonlyFOURnineWI/FOURnineWITHnuts"
+  expect events_of(edit driver)
+    == [Event.interrupted(id), :moved(id, 3), :resumed(id, 3)] + spoken_to_end(id, 3)
+
+  expect not driver.move(id, each(:to_word(0), :by_sections(0)))
+  expect driver.next_event() is none and Chip.flush.calls.size == 1
+}
+
+test "moving an interrupted message doesn't disturb the announcement" {
+  Chip.report_delay = each(5ms, 200ms)
+  var driver = Driver()
+  id = say_product(edit driver)
+  run_for(edit driver, 250ms)
+  driver.say(message_of("SHOP WILL SOON SHUT", skimming), :urgent)
+  run_for(edit driver, 50ms)
+  expect driver.move(id, :by_sections(1))
+  run_for(edit driver, 2s)
+  heard = Simulation.take_heard()
+  expect spelled(heard) == "GRENTEASon/SHOPWILLSOONSHUTWITHnuts" and has_no_gap(heard[..27])
+  expect Chip.flush.calls.size == 1
+}
+
+test "a move is reported during a pause, and silence cancels from there" {
+  var driver = Driver()
+  id = say_product(edit driver)
+  run_for(edit driver, 250ms)
+  driver.pause()
+  run_for(edit driver, 50ms)
+  expect driver.move(id, :by_sections(1))
+  run_for(edit driver, 100ms)
+  expect spelled(Simulation.take_heard()) == "GRENTEASon/"
+  expect events_of(edit driver)[2..] == [:interrupted(id), :moved(id, 5)]
+
+  driver.silence()
+  expect events_of(edit driver) == [:canceled(id, 5)]
+  driver.say(message_of("milk"))
+  run_for(edit driver, 1s)
+  expect spelled(Simulation.take_heard()) == "milk"
+}
+
+test "a move is dropped if the message had been heard to its end" {
+  Chip.report_delay = 200ms
+  var driver = Driver()
+  id = driver.say(message_of("TEAS", skimming))
+  run_for(edit driver, 150ms)
+  expect driver.move(id, :by_sections(0))
+  run_for(edit driver, 1s)
+  expect spelled(Simulation.take_heard()) == "TEAS"
+  expect events_of(edit driver) == [:interrupted(id), :spoken(id, 0), :finished(id)]
+}
+
+test "canceling drops a move that hasn't been reported" {
+  Chip.report_delay = 200ms
+  var driver = Driver()
+  id = say_product(edit driver)
+  run_for(edit driver, 310ms)
+  driver.move(id, :by_sections(1))
+  if each(false, true) { driver.cancel(id) } else { driver.silence() }
+  run_for(edit driver, 1s)
+  expect events_of(edit driver) == [:spoken(id, 0), :interrupted(id), :canceled(id, 1)]
+}
+
+test "a waiting message is moved at once, keeps its turn and disturbs nothing" {
+  var driver = Driver()
+  driver.say(message_of("organic jasmine blossom"))
+  ids = List.filled_by(3, _ => say_product(edit driver))
+  driver.move(ids[2], :to_word(6))
+  driver.move(ids[1], :by_sections(3))
+  driver.move(ids[0], :by_sections(2))
+  expect events_of(edit driver)
+    == [:moved(ids[2], 6), :moved(ids[1], 7), :finished(ids[1]), :moved(ids[0], 5)]
+  run_for(edit driver, 2s)
+  expect spelled(Simulation.take_heard()) == "organicjasmineblossomWITHnutsnuts"
+}
+
+test "moving a message that shares the chip loses no word of the other" {
+  var driver = Driver()
+  driver.say(message_of("hot tea"))
+  second = driver.say(message_of("in | bags"))
+  run_for(edit driver, 270ms)
+  driver.move(second, :by_sections(1))
+  run_for(edit driver, 2s)
+  expect spelled(Simulation.take_heard()) == "hott/teabags"
+}
+
+test "while a section waits for a marker, a move counts from the one just heard" {
+  Chip.report_delay = 1s
+  var driver = Driver()
+  id = driver.say(message_of("a | b | c | d | e | f | g"))
+  run_for(edit driver, 500ms)
+  driver.move(id, :by_sections(1))
+  run_for(edit driver, 2s)
+  expect spelled(Simulation.take_heard()) == "abcdefg"
+}
+
 // These sizes are past what 16 bits can count.
 const huge = 70_000
 
@@ -489,4 +663,13 @@ test "silence cancels each message of a huge backlog" {
   expect events_of(edit driver) == ids.map(id => Event.canceled(id, 0))
   run_for(edit driver, 1s)
   expect spelled(Simulation.take_heard()) == "/" and driver.next_event() is none
+}
+
+test "a huge message is skimmed by as many quick moves as it has sections" {
+  var driver = Driver()
+  id = driver.say(message_of("a b | ".repeat(huge) + "tea"))
+  for _ in 0..huge { driver.move(id, :by_sections(1)) }
+  run_until_idle(edit driver)
+  expect spelled(Simulation.take_heard()) == "/tea"
+  expect events_of(edit driver)[1..=huge] == List.filled_by(huge, at => Event.moved(id, 2 * at + 2))
 }

@@ -46,6 +46,7 @@ fn Shop.event_text(self, event: Event) -> Text {
     :spoken(id, word) => "spoken \"{@scripts[id][word]}\""
     :interrupted(id) => "interrupted message {id}"
     :resumed(id, word) => "resumed message {id} from \"{@scripts[id][word]}\""
+    :moved(id, word) => "moved message {id} to word {word}"
     :finished(id) => "finished message {id}"
     :canceled(id, words) => "canceled message {id} after {words} words"
   }

@@ -115,7 +115,8 @@ fn Listener.expect_turn(self, request: Request, start: Duration) {
 // Returns the message that the event canceled, if it did.
 pub fn Listener.read(edit self, event: Event, now: Duration) -> MessageId? {
   id = match event {
-    :spoken(id, _) | :interrupted(id) | :resumed(id, _) | :finished(id) | :canceled(id, _) => id
+    :spoken(id, _) | :interrupted(id) | :resumed(id, _) | :moved(id, _) => id
+    :finished(id) | :canceled(id, _) => id
   }
 
   edit request = @requests.first_where(each => each.id == id) else panic("its message had ended")
@@ -136,6 +137,7 @@ pub fn Listener.read(edit self, event: Event, now: Duration) -> MessageId? {
       expect request.is_interrupted and word == request.reported
       request.is_interrupted = false
     }
+    :moved(_, _) => panic("no move was asked for")
     :finished(_) => {
       expect request.reported == request.words.size
       request.ended_at = now
