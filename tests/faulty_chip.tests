@@ -24,6 +24,7 @@ FaultyChip is Chip {
 fn random_message(edit rng: random.Rng) -> Message {
   var message = Message()
   for _ in 0..rng.below(6) {
+    if rng.chance(0.3) { message.begin_section() }
     match rng.below(10) {
       0 => message.add_word("hydroxypropylmethylcellulose")
       1..=3 => message.add_price(["one", "ten"])
@@ -38,10 +39,18 @@ test "whatever the chip reports, nothing panics and each message ends once" (see
   var rng = random.new(seed), driver = Driver(), ids = List<MessageId>()
   with Chip = FaultyChip { rng: random.new(~seed) } {
     for _ in 0..1000 {
-      match rng.below(60) {
+      match rng.below(66) {
         0 => driver.silence()
         1 | 2 => if rng.choice(ids.last_items(4)) is some(id) { driver.cancel(id) }
         3..=5 => ids.push(driver.say(random_message(edit rng), Priority.all[rng.below(3)]))
+        6 | 7 => if rng.choice(ids.last_items(4)) is some(id) {
+          driver.move(id, :by_sections(rng.between(-2, 2)))
+        }
+        8 => if rng.choice(ids.last_items(4)) is some(id) {
+          driver.move(id, :to_word(rng.between(-1, 6)))
+        }
+        9 => driver.pause()
+        10 | 11 => driver.go_on()
         else => driver.poll() catch UnexpectedReport(_) {}
       }
     }

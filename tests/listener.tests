@@ -6,11 +6,12 @@
 // In a short message each sound has a code of its own. A long one draws its codes at random, so a
 // slip that goes unnoticed at one sound is caught within the next few.
 
-import speech { Event, MessageId, Priority }
+import speech { Event, MessageId, Move, Priority }
 import speech/chip { Sound, Voice, queue_size }
 import speech/simulator { Heard, fade_time }
 
-pub data Word { sounds: List<Sound>, voice: Voice, continues_price: Bool }
+// Sections are numbered in order from 0, and each has a word.
+pub data Word { sounds: List<Sound>, voice: Voice, continues_price: Bool, section: Size }
 
 pub data Request {
   id: MessageId,
@@ -20,8 +21,13 @@ pub data Request {
   said_at: Duration,
   // When its first sound has to begin, if nothing is in its way.
   starts_by: Duration? = none,
-  // When each word was first heard to its end.
+  // When each word was first heard to its end, since the latest move. Those ahead of where that led
+  // only fill their places.
   heard_at: List<Duration> = [],
+  // The section that was last heard, or moved to.
+  section: Size = 0,
+  // The moves that haven't been reported, each with when the chip should have known of it.
+  moves: List<(Move, Duration)> = [],
   // The word and the sound that come next, or none if speech has to start again.
   next: (Size, Size)? = none,
   reported: Size = 0,
@@ -55,6 +61,29 @@ pub fn Listener.cancel(edit self, id: MessageId, deadline: Duration) {
   request.ended_at = deadline
 }
 
+// Notes that the shopper asked for a move, and returns whether it should be accepted.
+pub fn Listener.move(edit self, id: MessageId, move: Move, deadline: Duration) -> Bool {
+  edit request = @requests.first_where(each => each.id == id) else panic("it was said")
+  if request.ended_at is not none { return false }
+  if move is :to_word(word) and request.words.get(word) is none { return false }
+  request.moves.push((move, deadline))
+  true
+}
+
+fn Request.destination(self, move: Move) -> Size {
+  match move {
+    :by_sections(count) => {
+      section = @words[@reported].section + count
+      @words.count(word => word.section < section)
+    }
+    :to_word(word) => {
+      var first = word
+      while @words[first].continues_price { first -= 1 }
+      first
+    }
+  }
+}
+
 pub fn Listener.is_holding(self, priority: Priority) -> Bool {
   @paused_at is not none and priority is not :urgent
 }
@@ -69,6 +98,7 @@ pub fn Listener.hear(edit self, heard: Heard) {
 
   edit request = @requests[at]
   if request.ended_at is some(end) { expect request.is_canceled and heard.end <= end + fade_time }
+  if request.moves.first() is some((_, deadline)) { expect heard.end <= deadline + fade_time }
   if request.starts_by.take() is some(deadline) { expect heard.start <= deadline }
 
   follows_on = heard.start == replace(edit @last_end, heard.end)
@@ -85,12 +115,13 @@ pub fn Listener.hear(edit self, heard: Heard) {
 
   expect not request.is_interrupted
 
-  // Nothing is skipped, nothing that was reported is repeated, and a price is never entered late.
+  // Only a move skips a word or repeats one that was reported, and a price is never entered late.
   (word, sound) = request.next else (request.reported, 0)
   expect word <= request.heard_at.size and word < request.words.size
   expect request.next is not none or not request.words[word].continues_price
   expect request.words[word].is_heard_as(sound, heard, follows_on)
 
+  request.section = request.words[word].section
   is_word_over = sound + 1 == request.words[word].sounds.size
   request.next = if is_word_over { (word + 1, 0) } else { (word, sound + 1) }
   if is_word_over and word == request.heard_at.size { request.heard_at.push(heard.end) }
@@ -103,7 +134,7 @@ fn Word.is_heard_as(self, sound: Size, heard: Heard, follows_on: Bool) -> Bool {
     and (follows_on or sound == 0 or @sounds.size > queue_size)
 }
 
-// Whatever is more urgent, or as urgent and older, has been heard in full or canceled.
+// Whatever is more urgent, or as urgent and older, has been heard to its end or canceled.
 fn Listener.expect_turn(self, request: Request, start: Duration) {
   for other in @requests {
     is_ahead = (Int(other.priority), request.id) > (Int(request.priority), other.id)
@@ -134,10 +165,18 @@ pub fn Listener.read(edit self, event: Event, now: Duration) -> MessageId? {
       request.starts_by = none
     }
     :resumed(_, word) => {
-      expect request.is_interrupted and word == request.reported
+      expect request.is_interrupted and word == request.reported and request.moves.is_empty()
       request.is_interrupted = false
     }
-    :moved(_, _) => panic("no move was asked for")
+    :moved(_, word) => {
+      // The reports have caught up with the section that was heard.
+      expect request.words[request.reported].section >= request.section
+      (move, _) = request.moves.remove(0)
+      expect word == request.destination(move)
+      request.reported = word
+      request.heard_at = List.filled(word, now)
+      if request.words.get(word) is some(target) { request.section = target.section }
+    }
     :finished(_) => {
       expect request.reported == request.words.size
       request.ended_at = now

@@ -2,25 +2,28 @@
 // listener.
 
 import random
-import speech { Driver, Message, MessageId, Priority }
+import speech { Driver, Message, MessageId, Move, Priority }
 import speech/chip { Chip, Sound, Voice, queue_size }
 import speech/simulator { SimulatedChip, Simulation, fade_time }
 import ./listener { Listener, Request, Word }
 
 type WordSize = Int where 1 <= it <= queue_size + 4
 type PriceSizes = List<WordSize> where 1 <= it.size <= 3
-type Part = word(WordSize) | price(PriceSizes) | voice(Voice)
+type Part = word(WordSize) | price(PriceSizes) | voice(Voice) | section
 type Parts = List<Part> where it.size <= 12
+type SectionCount = Int where -4 <= it <= 4
 type CallMicros = Int where 0 <= it <= 500
 
 // The numbers of `poll`, `stall`, `wait` and `slow_reports` are times, in units of 4 ms. That of
 // `say_long` is a seed. After `wait`, the next call finds a chip that has moved on since its last
-// poll.
+// poll. The first number of `cancel` or a move picks its message.
 type Action =
   | say(Priority, Parts)
   | say_long(Priority, u8)
   | silence
   | cancel(u8)
+  | move_by(u8, SectionCount)
+  | move_to(u8, u16)
   | pause
   | go_on
   | poll(u8)
@@ -73,20 +76,24 @@ fn Session.say(edit self, priority: Priority, parts: [Part]) {
 
 // Each sound takes one of the codes, and parts are left out once those have run short.
 fn Session.say_in(edit self, take codes: List<Sound>, priority: Priority, parts: [Part]) {
-  var message = Message(), words = List<Word>()
+  var message = Message(), words = List<Word>(), section = 0
   for part in parts {
     match part {
+      :section => {
+        message.begin_section()
+        if words.last() is some(last) { section = last.section + 1 }
+      }
       :voice(voice) => message.voice = voice
       :word(size) => if size <= codes.size {
         sounds = take_codes(edit codes, size)
         message.add_word(sounds)
-        words.push(Word { sounds, voice: message.voice, continues_price: false })
+        words.push(Word { sounds, voice: message.voice, continues_price: false, section })
       }
       :price(sizes) => if sizes.sum() <= codes.size {
         price = sizes.map(size => take_codes(edit codes, size))
         message.add_price(price.map(sounds => sounds[..]))
         for at, sounds in price {
-          words.push(Word { sounds, voice: message.voice, continues_price: at > 0 })
+          words.push(Word { sounds, voice: message.voice, continues_price: at > 0, section })
         }
       }
     }
@@ -118,7 +125,7 @@ fn Session.say_long(edit self, priority: Priority, seed: u8) {
   palette.truncate(32)
   if palette.is_empty() { return }
   codes = List.filled_by(4000, _ => palette[rng.below(palette.size)])
-  @say_in(codes, priority, List.filled_by(600, _ => random_part(edit rng)))
+  @say_in(codes, priority, List.filled_by(700, _ => random_part(edit rng)))
 }
 
 fn Session.long_count(self) -> Size {
@@ -154,12 +161,26 @@ fn Session.cancel(edit self, choice: u8) {
   expect @observe() == [id]
 }
 
+// The message may be one that has ended. `move_in` is given its number of words.
+fn Session.move(edit self, choice: u8, move_in: fn(Size) -> Move) {
+  if @listener.requests.is_empty() { return }
+  request = @listener.requests[Int(choice) % @listener.requests.size]
+  (id, move) = (request.id, move_in(request.words.size))
+  is_accepted = @listener.move(id, move, @chip.now + @call_time)
+  expect is_accepted == with Chip = edit @chip { @driver.move(id, move) }
+  if not is_accepted { expect @driver.next_event() is none }
+  expect @observe().is_empty()
+}
+
 fn Session.act(edit self, action: Action) {
   match action {
     :say(priority, parts) => @say(priority, parts)
     :say_long(priority, seed) => @say_long(priority, seed)
     :silence => @silence()
     :cancel(choice) => @cancel(choice)
+    :move_by(choice, count) => @move(choice, _ => :by_sections(count))
+    // There's no such word at either end of this range.
+    :move_to(choice, word) => @move(choice, size => :to_word(Int(word) % (size + 2) - 1))
     :pause => @pause()
     :go_on => @go_on()
     :poll(time) => for _ in 0..time / 3 { @wait_and_poll(12ms) }
@@ -171,8 +192,10 @@ fn Session.act(edit self, action: Action) {
   expect @driver.is_idle() == @listener.unended().is_empty()
 }
 
-// Left alone, and not paused, every message ends.
+// Left alone, every move is reported, even in a pause, and after that every message ends.
 fn Session.finish(edit self) {
+  @wait_and_poll(5s)
+  expect @listener.unended().all(request => request.moves.is_empty())
   @go_on()
   deadline = @chip.now + 5m * (1 + @long_count())
   while not @driver.is_idle() and @chip.now < deadline { @wait_and_poll(50ms) }
@@ -196,17 +219,18 @@ fn random_voice(edit rng: random.Rng) -> Voice {
 }
 
 fn random_part(edit rng: random.Rng) -> Part {
-  match rng.below(6) {
+  match rng.below(7) {
     0 => :voice(random_voice(edit rng))
     1 => :price(List.filled_by(rng.between(1, 3), _ => random_size(edit rng)))
+    2 => :section
     else => :word(random_size(edit rng))
   }
 }
 
 fn random_action(edit rng: random.Rng) -> Action {
-  match rng.below(22) {
+  match rng.below(27) {
     0..=4 =>
-      :say(Priority.all[rng.below(3)], List.filled_by(rng.below(9), _ => random_part(edit rng)))
+      :say(Priority.all[rng.below(3)], List.filled_by(rng.below(11), _ => random_part(edit rng)))
     5 => :silence
     6 | 7 => :cancel(u8(rng.below(256)))
     8 => :stall(u8(rng.below(256)))
@@ -214,6 +238,8 @@ fn random_action(edit rng: random.Rng) -> Action {
     10..=12 => :wait(u8(rng.below(if rng.chance(0.5) { 256 } else { 20 })))
     13 => :pause
     14 | 15 => :go_on
+    16..=18 => :move_by(u8(rng.below(256)), rng.between(-2, 2))
+    19 | 20 => :move_to(u8(rng.below(256)), u16(rng.below(1000)))
     else => :poll(u8(rng.below(100)))
   }
 }
@@ -222,17 +248,18 @@ fn random_action(edit rng: random.Rng) -> Action {
 test "a long session of constant interruptions keeps the rules" {
   var rng = random.new(u64(each(0..12)))
   var session = Session(1ms * rng.below(60), 1us * rng.below(500))
-  for _ in 0..600 { session.act(random_action(edit rng)) }
+  for _ in 0..850 { session.act(random_action(edit rng)) }
   session.finish()
 }
 
-// Acts at random, but never cancels a long message, and has at most one other waiting.
+// Acts at random, but never cancels or moves a long message, and has at most one other waiting.
 fn Session.disturb(edit self, edit rng: random.Rng) {
   long = @long_count()
   has_other = @listener.requests.count(request => request.ended_at is none) > long
   match random_action(edit rng) {
     :say(priority, parts) => if not has_other { @act(:say(priority, parts)) }
     :silence | :cancel(_) => if has_other { @act(:cancel(u8(long))) }
+    :move_by(_, _) | :move_to(_, _) => {}
     action => @act(action)
   }
 }
@@ -253,10 +280,59 @@ test "long messages keep the rules from their first word to their last" {
   session.finish()
 }
 
+test "long messages keep the rules while they're skimmed" {
+  var rng = random.new(u64(each(0..3)))
+  var session = Session(1ms * rng.below(60), 1us * rng.below(500))
+  for _ in 0..600 {
+    if session.long_count() == 0 { session.say_long(:normal, u8(rng.below(256))) }
+    action = random_action(edit rng)
+    if action is not :say(_, _) { session.act(action) }
+  }
+
+  session.silence()
+  session.finish()
+}
+
+// The listener can't place a sound that's cut off, so this has a single move, and the number of
+// each sound's section as its code.
+test "a move counts from the section that was sounding, however late the reports are" (seed: u64) {
+  var rng = random.new(seed), message = Message(Voice { speed: 15 })
+  for section in 0..20 {
+    message.begin_section()
+    for _ in 0..rng.between(1, 3) {
+      sounds = List.filled(random_size(edit rng), u8(section))
+      if rng.chance(0.3) { message.add_price([sounds, sounds]) } else { message.add_word(sounds) }
+    }
+  }
+
+  with Chip, Simulation = SimulatedChip(1ms * rng.below(1000)) {
+    var driver = Driver()
+    id = driver.say(message)
+    for _ in 0..rng.below(200) {
+      Simulation.advance(1ms * rng.between(1, 25))
+      driver.poll()
+    }
+
+    count = rng.between(-2, 2)
+    driver.move(id, :by_sections(count))
+    Simulation.advance(fade_time)
+    if Simulation.take_heard().last() is some(cut) and cut.is_cut {
+      Simulation.advance(1s)
+      driver.poll()
+      Simulation.advance(1s)
+      section = max(Int(cut.sound) + count, 0)
+      expect Simulation.take_heard().first()?.sound
+        == if section < 20 { some(u8(section)) } else { none }
+    }
+  }
+}
+
+// The message is one section, since another might wait for a marker.
 fn message_of(parts: [Part], sounds_of: fn(WordSize) -> List<Sound>) -> Message {
   var message = Message()
   for part in parts {
     match part {
+      :section => {}
       :voice(voice) => message.voice = voice
       :word(size) => message.add_word(sounds_of(size))
       :price(sizes) => message.add_price(sizes.map(sounds_of).map(sounds => sounds[..]))
@@ -298,7 +374,7 @@ fn tight_part(edit rng: random.Rng) -> Part {
 // So no pause outlasts the next poll, whatever the words' sizes and however late that poll is.
 test "no call leaves the chip silent partway through a message" (seed: u64) {
   var rng = random.new(seed), driver = Driver(), chip = SimulatedChip(1ms * rng.below(400))
-  parts = List.filled_by(rng.below(40), _ => tight_part(edit rng))
+  parts = List.filled_by(rng.below(44), _ => tight_part(edit rng))
   with Chip = edit chip {
     driver.say(message_of(parts, size => List.filled(size, u8(1))))
   }
