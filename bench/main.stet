@@ -48,6 +48,18 @@ fn skim_for_a_day(edit driver: Driver) -> Int {
   words
 }
 
+// Skips each of a message's sections as soon as it starts.
+fn skip_sections(edit driver: Driver, count: Size) {
+  var message = Message()
+  for _ in 0..count {
+    message.begin_section()
+    message.add_word("tea")
+  }
+
+  id = driver.say(message)
+  while driver.move(id, :by_sections(1)) { _ = run_polls(edit driver, 1, 10ms) }
+}
+
 fn report(what: Str, start: MonotonicTime) { Console.print("{what}: {Clock.monotonic() - start}") }
 
 fn main() {
@@ -61,6 +73,10 @@ fn main() {
     report("one message of {run_until_idle(edit driver)} words", start)
 
     start = Clock.monotonic()
+    skip_sections(edit driver, backlog)
+    report("skipping {backlog} sections, one at a time", start)
+
+    start = Clock.monotonic()
     ids = List.filled_by(backlog, _ => driver.say(product()))
     report("queuing {backlog} messages", start)
 
@@ -71,6 +87,10 @@ fn main() {
     start = Clock.monotonic()
     driver.cancel(ids[backlog / 2])
     report("canceling the middle one", start)
+
+    start = Clock.monotonic()
+    driver.move(ids[backlog / 2 + 1], :by_sections(1))
+    report("moving the next one beyond its end", start)
 
     start = Clock.monotonic()
     driver.say(product(), :urgent)

@@ -1,10 +1,12 @@
 // Times how long each way of stopping the voice takes to reach the chip, with a million messages
-// waiting. Tests can't see that, since their clock stands still while the driver works.
+// waiting behind one of a million sections. Tests can't see that, since their clock stands still
+// while the driver works.
 
 import speech { Driver, Message, MessageId }
 import speech/chip { Chip, Entry, Report, Room, queue_size }
 
 const backlog = 1_000_000
+const length = 1_000_000
 
 // A flush is reached in microseconds, and any pass over the backlog takes milliseconds.
 const limit = 500us
@@ -12,7 +14,7 @@ const limit = 500us
 // The best of these counts, since a busy machine can hold up any one of them.
 const trials = 5
 
-type Stop = silence | cancel | announce
+type Stop = silence | cancel | announce | pause | move_by_sections | move_to_word
 
 data TooSlow { stop: Stop, delay: Duration }
 
@@ -36,16 +38,33 @@ fn tea() -> Message {
   message
 }
 
+// Its last section is one long price, so that either kind of move has far to look.
+fn long_message() -> Message {
+  var message = Message()
+  for _ in 1..length {
+    message.add_word("tea")
+    message.begin_section()
+  }
+
+  message.add_price(List.filled(length, "ten".bytes))
+  message
+}
+
 fn time_to_flush(stop: Stop) -> Duration {
   var chip = TimedChip {}, driver = Driver()
   start = with Chip = edit chip {
-    current = driver.say(tea())
+    message = long_message()
+    last_word = message.word_count() - 1
+    current = driver.say(message)
     for _ in 0..backlog { driver.say(tea()) }
     pressed = Clock.monotonic()
     match stop {
       :silence => driver.silence()
       :cancel => driver.cancel(current)
       :announce => driver.say(tea(), :urgent)
+      :pause => driver.pause()
+      :move_by_sections => driver.move(current, :by_sections(length - 1))
+      :move_to_word => driver.move(current, :to_word(last_word))
     }
 
     pressed
