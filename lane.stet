@@ -88,8 +88,36 @@ internal fn report_words(edit job: Job, words: Size, edit events: Events) {
   }
 }
 
+// Makes the moves of the job at this place. If they finish it, this removes it and returns true.
+internal fn move_job(edit jobs: Deque<Job>, at: Size, edit events: Events) -> Bool {
+  proved require at < jobs.size and not jobs[at].is_in_chip() and has_rising_ids(jobs.items())
+  proved require is_written_in_order(jobs.items()) and agrees_with(jobs.items(), events.accounts)
+  claim has_rising_ids(jobs.items())
+  claim is_written_in_order(jobs.items())
+  claim agrees_with(jobs.items(), events.accounts)
+  claim jobs.size == old jobs.size - Int(result)
+  claim every i, job in jobs {
+    was = (old jobs)[if result and i >= at { i + 1 } else { i }]
+    job.id == was.id and job.stage == was.stage
+  }
+
+  claim events.accounts.size == old events.accounts.size
+  claim events.open_count() == (old events).open_count() - Int(result)
+  claim every id, account in events.accounts {
+    account.lane == (old events.accounts)[id].lane
+      and (id == Int((old jobs)[at].id) or account == (old events.accounts)[id])
+  }
+
+  claim before Events.push(_, event) { event is :moved(_, _) | :finished(_) }
+
+  report_moves(edit jobs[at], edit events)
+  if not jobs[at].is_finished() { return false }
+  events.push(:finished(jobs.remove(at).id))
+  true
+}
+
 // Makes the job's moves in order, and reports each. Any after one that finishes it are dropped.
-internal fn report_moves(edit job: Job, edit events: Events) {
+fn report_moves(edit job: Job, edit events: Events) {
   proved require agrees_with([job], events.accounts) and not job.is_in_chip()
   claim job.id == old job.id
     and job.stage == old job.stage

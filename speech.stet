@@ -10,7 +10,7 @@ import ./events { Events }
 import ./job { Job }
 import ./lane {
   agrees_with, are_same_jobs, find_job, has_rising_ids, interrupt_jobs, is_outside_chip,
-  is_written_in_order, report_moves, report_words, write_jobs,
+  is_written_in_order, move_job, report_words, write_jobs,
 }
 import ./markers { Mark, Markers }
 import ./message
@@ -174,7 +174,7 @@ pub fn Driver.move(edit self, id: MessageId, move: Move) -> ignorable Bool uses 
   (lane, at) = @find(id) else return false
   if not @lanes[lane][at].message.allows(move) { return false }
   if @lanes[lane][at].is_in_chip() { @interrupt(lane) }
-  @lanes[lane][at].add_move(move)
+  @add_move(lane, at, move)
   @make_moves(lane, at)
   @refill()
   true
@@ -354,17 +354,30 @@ fn Driver.confirm(edit self, mark: Mark) {
   }
 }
 
+fn Driver.add_move(edit self, lane: Size, at: Size, move: Move) {
+  proved require lane < 3
+    and @lanes[lane].get(at) is some(job)
+    and job.message.allows(move)
+    and not job.is_in_chip()
+  claim @lanes[lane].size == (old @lanes)[lane].size
+  claim identical(self, Driver { ..old self, lanes: @lanes })
+
+  @lanes[lane][at].add_move(move)
+}
+
 // Makes a job's moves if it's settled, and returns whether they finished it.
 fn Driver.make_moves(edit self, lane: Size, at: Size) -> ignorable Bool {
   proved require lane < 3 and at < @lanes[lane].size
+  claim identical(@writer, old @writer) and @is_paused == old @is_paused
+  claim before Events.push(_, event) { event is :moved(_, _) | :finished(_) }
 
-  edit job = @lanes[lane][at]
-  if not job.is_settled(@writer.markers) { return false }
-  report_moves(edit job, edit @events)
-  if not job.is_finished() { return false }
-  @events.push(:finished(job.id))
-  _ = @lanes[lane].remove(at)
-  true
+  if not @lanes[lane][at].is_settled(@writer.markers) { return false }
+  spec id = @lanes[lane][at].id
+  prove every other in 0..3 {
+    other == lane or every job in @lanes[other] { job.id != id }
+  }
+
+  move_job(edit @lanes[lane], at, edit @events)
 }
 
 // Makes the moves that were waiting for a flush's acknowledgment, even in a lane that isn't being
