@@ -90,6 +90,7 @@ internal fn Job.confirm(edit self, words: Size) {
 // Keeps a move until the job is settled.
 internal fn Job.add_move(edit self, move: Move) {
   proved require @message.allows(move) and not @is_in_chip()
+  claim @moves == old @moves + [move]
 
   @moves.push(move)
 }

@@ -4,7 +4,7 @@ import ./chip { Chip, Room }
 import ./events { Account, Events }
 import ./job { Job }
 import ./markers { Era }
-import ./message { MessageId }
+import ./message { Message, MessageId, Move }
 import ./writer { Writer }
 
 // Writes what the chip has room for, and returns how much room that was. Each job that's wholly
@@ -117,18 +117,20 @@ internal fn move_job(edit jobs: Deque<Job>, at: Size, edit events: Events) -> Bo
 }
 
 // Makes the job's moves in order, and reports each. Any after one that finishes it are dropped.
-fn report_moves(edit job: Job, edit events: Events) {
+internal fn report_moves(edit job: Job, edit events: Events) {
   proved require agrees_with([job], events.accounts) and not job.is_in_chip()
   claim job.id == old job.id
     and job.stage == old job.stage
     and identical(job.message, old job.message)
   claim job.moves.is_empty()
+  claim job.position == position_after(job.message, old job.position, old job.moves)
   claim events.accounts == with_position(old events.accounts, job.id, job.position)
 
-  for move in job.take_moves() {
+  for at, move in job.take_moves() {
+    invariant job.position == position_after(job.message, old job.position, (old job.moves)[..at])
     invariant events.accounts == with_position(old events.accounts, job.id, job.position)
 
-    if job.is_finished() { break }
+    if job.is_finished() { continue }
     job.make_move(move)
     events.push(:moved(job.id, job.position))
   }
@@ -185,6 +187,17 @@ internal spec fn agrees_with(jobs: [Job], accounts: [Account]) -> Bool {
       and account.words == job.message.words.size
       and account.position == job.position
       and account.position < account.words
+  }
+}
+
+// Each move starts from where the last one led, unless that was the message's end.
+spec fn position_after(message: Message, start: Size, moves: [Move]) -> Size {
+  latest = moves.last() else return start
+  from = position_after(message, start, moves[..moves.size - 1])
+  if from < message.words.size and message.allows(latest) {
+    message.destination(from, latest)
+  } else {
+    from
   }
 }
 

@@ -152,8 +152,15 @@ internal fn Message.boundary_after(self, count: Size) -> Boundary {
   }
 }
 
+// Any section before the first starts where that does, and any beyond the last starts at the end.
+spec fn Message.section_start(self, section: Int) -> Int {
+  if section <= 0 { 0 } else { @breaks.get(section - 1) else @words.size }
+}
+
 // Whether the move leads anywhere. Only one to a word that isn't there doesn't.
 internal fn Message.allows(self, move: Move) -> Bool {
+  claim result == not (move is :to_word(word) and @words.get(word) is none)
+
   match move {
     :by_sections(_) => true
     :to_word(word) => 0 <= word < @words.size
@@ -165,6 +172,18 @@ internal fn Message.allows(self, move: Move) -> Bool {
 internal fn Message.destination(self, from: Size, move: Move) -> Size {
   proved require from < @words.size and @allows(move)
   claim @can_start_at(result)
+  claim if move is :by_sections(count) {
+    every section in 0..=@breaks.size {
+      if @section_start(section) <= from < @section_start(section + 1) {
+        result == @section_start(section + count)
+      }
+    }
+  }
+
+  // It never skips the word that was asked for, and only goes back to enter a price.
+  claim if move is :to_word(word) {
+    result <= word and every at in result + 1..=word { @words[at].role is :continues_price }
+  }
 
   match move {
     :by_sections(count) => {

@@ -10,7 +10,7 @@ import ./events { Events }
 import ./job { Job }
 import ./lane {
   agrees_with, are_same_jobs, find_job, has_rising_ids, interrupt_jobs, is_outside_chip,
-  is_written_in_order, move_job, report_words, write_jobs,
+  is_written_in_order, move_job, report_moves, report_words, write_jobs,
 }
 import ./markers { Mark, Markers }
 import ./message
@@ -25,6 +25,12 @@ claim never uses Job.finish_writing except [Writer.write]
 claim never uses Chip.flush except [Writer.flush]
 claim never uses Writer.flush except [Driver.interrupt, Driver.silence]
 claim never uses Job.interrupt except [Driver.interrupt]
+
+// Only `move` asks for a move, and only `make_moves` carries one out.
+claim never uses Job.add_move except [Driver.move]
+claim never uses Job.take_moves except [report_moves]
+claim never uses Job.make_move except [report_moves]
+claim never uses report_moves except [Driver.make_moves]
 
 // Only `poll` takes in reports, and only the caller takes out events.
 claim never uses Chip.next_report except [Driver.poll]
@@ -156,9 +162,7 @@ pub fn Driver.cancel(edit self, id: MessageId) -> ignorable Bool uses Chip {
   }
 
   // It stops the voice just when that message is in the chip.
-  claim (Chip.flush called) == any lane in old @lanes {
-    any job in lane { job.id == id and job.is_in_chip() }
-  }
+  claim (Chip.flush called) == (old self).has_in_chip(id)
 
   (lane, at) = @find(id) else return false
   if @lanes[lane][at].is_in_chip() { @interrupt(lane, canceled: id) }
@@ -171,6 +175,18 @@ pub fn Driver.cancel(edit self, id: MessageId) -> ignorable Bool uses Chip {
 // the message has ended or has no such word. If the message is in the chip, whatever is in there is
 // interrupted, and the move is made once the chip has reported how much was heard.
 pub fn Driver.move(edit self, id: MessageId, move: Move) -> ignorable Bool uses Chip {
+  claim never uses Job.confirm
+  claim result == any lane in old @lanes {
+    any job in lane { job.id == id and job.message.allows(move) }
+  }
+
+  claim if not result { identical(self, old self) and Chip.write never called }
+  claim Job.add_move.calls.size == Int(result)
+  claim before Job.add_move(job, added) { job.id == id and added == move }
+
+  // It stops the voice just when that message is in the chip.
+  claim (Chip.flush called) == (result and (old self).has_in_chip(id))
+
   (lane, at) = @find(id) else return false
   if not @lanes[lane][at].message.allows(move) { return false }
   if @lanes[lane][at].is_in_chip() { @interrupt(lane) }
@@ -296,6 +312,13 @@ fn Driver.cancel_all(edit self) {
 
 // Flushes the chip if what's in it is less urgent than this.
 fn Driver.interrupt_below(edit self, priority: Priority) {
+  claim Chip.flush.calls.size == Int((old self).has_in_chip_below(priority))
+  claim @has_same_jobs(old self) and not @has_in_chip_below(priority)
+  claim @writer.markers.era == old @writer.markers.era + Chip.flush.calls.size
+  claim @writer.markers.reported_era == old @writer.markers.reported_era
+  claim if Chip.flush never called { identical(self, old self) }
+  claim before Events.push(_, event) { event is :interrupted(_) }
+
   if @top_lane() is some(top) and top < Int(priority) and @lanes[top][0].is_in_chip() {
     @interrupt(top)
   }
@@ -413,6 +436,12 @@ spec fn Driver.has_same_jobs(self, other: Driver) -> Bool {
 
 spec fn Driver.has_in_chip_below(self, priority: Priority) -> Bool {
   any lane in 0..Int(priority) { not is_outside_chip(@lanes[lane].items()) }
+}
+
+spec fn Driver.has_in_chip(self, id: MessageId) -> Bool {
+  any lane in @lanes {
+    any job in lane { job.id == id and job.is_in_chip() }
+  }
 }
 
 spec fn Driver.has_job(self, id: MessageId) -> Bool {

@@ -38,6 +38,7 @@ internal fn Writer.write(edit self, edit job: Job, room: Room) -> Room {
 
   // A job that's wholly written, or is waiting for a flush's acknowledgment, is left alone.
   claim if (old job).cursor(old @markers) is none { result == room and job.stage == old job.stage }
+  claim if old job.stage is :written { job.stage is :written }
 
   // The message's sounds are written in order from where the job had got to, each in its word's
   // voice, and the job moves on by just those.
