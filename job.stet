@@ -1,7 +1,7 @@
 // A message that the driver has accepted, and how far it has got.
 
 import ./feed { Cursor }
-import ./markers { Era, Markers }
+import ./markers { Era, Mark, Markers }
 import ./message { Message, MessageId, Move, sounds_in }
 
 internal type Stage =
@@ -43,6 +43,13 @@ internal fn Job.is_settled(self, markers: Markers) -> Bool {
     :writing(_) | :written => false
     // Until the chip acknowledges the flush, a late marker may still show that more was heard.
     :interrupted(era) => markers.is_settled(era)
+  }
+}
+
+// Whether each of these markers that's for this job will arrive before it's settled, if at all.
+internal spec fn Job.waits_for(self, marks: [Mark]) -> Bool {
+  every mark in marks {
+    mark.message != @id or @is_in_chip() or (@stage is :interrupted(era) and mark.era <= era)
   }
 }
 

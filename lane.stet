@@ -3,7 +3,7 @@
 import ./chip { Chip, Room }
 import ./events { Account, Events }
 import ./job { Job }
-import ./markers { Era }
+import ./markers { Era, Mark }
 import ./message { Message, MessageId, Move }
 import ./writer { Writer }
 
@@ -15,8 +15,16 @@ internal fn write_jobs(
   edit events: Events,
 ) -> ignorable Room {
   proved require is_written_in_order(jobs.items()) and agrees_with(jobs.items(), events.accounts)
+  proved require has_rising_ids(jobs.items())
+    and wait_for(jobs.items(), writer.markers.awaited.items())
   claim is_written_in_order(jobs.items()) and are_same_jobs(jobs.items(), (old jobs).items())
   claim events.accounts == old events.accounts and writer.has_same_eras(old writer)
+  claim wait_for(jobs.items(), writer.markers.awaited.items())
+  claim only_adds_for(
+    writer.markers.awaited.items(),
+    old writer.markers.awaited.items(),
+    (old jobs).items(),
+  )
 
   // The chip's queue never overflows.
   claim before Chip.write(_) {
@@ -30,6 +38,12 @@ internal fn write_jobs(
     invariant is_written_in_order(jobs.items()) and are_same_jobs(jobs.items(), (old jobs).items())
     invariant events.accounts == old events.accounts and writer.has_same_eras(old writer)
     invariant every i in 0..at { jobs[i].stage is :written }
+    invariant wait_for(jobs.items(), writer.markers.awaited.items())
+    invariant only_adds_for(
+      writer.markers.awaited.items(),
+      old writer.markers.awaited.items(),
+      (old jobs).items(),
+    )
 
     edit job = jobs[at]
     was_interrupted = job.stage is :interrupted(_)
@@ -51,7 +65,7 @@ internal fn interrupt_jobs(
   proved require is_written_in_order(jobs.items()) and agrees_with(jobs.items(), events.accounts)
   claim is_outside_chip(jobs.items()) and are_same_jobs(jobs.items(), (old jobs).items())
   claim every at, job in old jobs {
-    if job.is_in_chip() { jobs.get(at)?.stage == :interrupted(era) }
+    jobs.get(at)?.stage == if job.is_in_chip() { :interrupted(era) } else { job.stage }
   }
 
   claim events.accounts == old events.accounts
@@ -60,7 +74,11 @@ internal fn interrupt_jobs(
     invariant are_same_jobs(jobs.items(), (old jobs).items())
     invariant events.accounts == old events.accounts
     invariant every i, job in jobs {
-      if i < at { job.stage == :interrupted(era) } else { job.stage == (old jobs)[i].stage }
+      if i < at {
+        job.stage == :interrupted(era) and (old jobs)[i].is_in_chip()
+      } else {
+        job.stage == (old jobs)[i].stage
+      }
     }
 
     edit job = jobs[at]
@@ -109,6 +127,7 @@ internal fn move_job(edit jobs: Deque<Job>, at: Size, edit events: Events) -> Bo
   }
 
   claim before Events.push(_, event) { event is :moved(_, _) | :finished(_) }
+  claim before Job.make_move(job, _) { job.id == (old jobs)[at].id }
 
   report_moves(edit jobs[at], edit events)
   if not jobs[at].is_finished() { return false }
@@ -176,6 +195,21 @@ internal spec fn is_outside_chip(jobs: [Job]) -> Bool {
 internal spec fn is_written_in_order(jobs: [Job]) -> Bool {
   every later, job in jobs {
     every at in 0..later { not job.is_in_chip() or jobs[at].stage is :written }
+  }
+}
+
+internal spec fn wait_for(jobs: [Job], marks: [Mark]) -> Bool {
+  every job in jobs { job.waits_for(marks) }
+}
+
+// Whether `marks` is `earlier`, followed by some that are for these jobs.
+spec fn only_adds_for(marks: [Mark], earlier: [Mark], jobs: [Job]) -> Bool {
+  earlier.size <= marks.size and every at, mark in marks {
+    if at < earlier.size {
+      mark == earlier[at]
+    } else {
+      any job in jobs { job.id == mark.message }
+    }
   }
 }
 

@@ -10,7 +10,7 @@ import ./events { Events }
 import ./job { Job }
 import ./lane {
   agrees_with, are_same_jobs, find_job, has_rising_ids, interrupt_jobs, is_outside_chip,
-  is_written_in_order, move_job, report_moves, report_words, write_jobs,
+  is_written_in_order, move_job, report_moves, report_words, wait_for, write_jobs,
 }
 import ./markers { Mark, Markers }
 import ./message
@@ -84,6 +84,9 @@ pub unique type Driver {
   // Only urgent speech is in the chip during a pause, which lasts until the caller ends it.
   claim if @is_paused { not @has_in_chip_below(:urgent) }
   claim every pub method except [pause, go_on, silence] { @is_paused == old @is_paused }
+  // No job is settled while a marker of its own may still arrive.
+  claim every lane in @lanes { wait_for(lane.items(), @writer.markers.awaited.items()) }
+  claim every mark in @writer.markers.awaited { Int(mark.message) < @next_id }
   // The messages that haven't had their last event are just those that are still here.
   claim @events.accounts.size == @next_id
   claim every lane in @lanes { agrees_with(lane.items(), @events.accounts) }
@@ -393,6 +396,11 @@ fn Driver.make_moves(edit self, lane: Size, at: Size) -> ignorable Bool {
   proved require lane < 3 and at < @lanes[lane].size
   claim identical(@writer, old @writer) and @is_paused == old @is_paused
   claim before Events.push(_, event) { event is :moved(_, _) | :finished(_) }
+
+  // No late marker can shift a job from where a move leads, since none of its own are left.
+  claim before Job.make_move(job, _) {
+    every mark in old @writer.markers.awaited { mark.message != job.id }
+  }
 
   if not @lanes[lane][at].is_settled(@writer.markers) { return false }
   spec id = @lanes[lane][at].id

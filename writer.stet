@@ -3,8 +3,8 @@
 import ./chip { Chip, Room, Sound, Voice, queue_size }
 import ./feed { Cursor, next_step }
 import ./job { Job }
-import ./markers { Markers }
-import ./message { Message, sounds_in }
+import ./markers { Mark, Markers }
+import ./message { Message, MessageId, sounds_in }
 
 // It mirrors the chip, so it's unique: what was written through a copy would be forgotten.
 internal unique type Writer {
@@ -39,6 +39,11 @@ internal fn Writer.write(edit self, edit job: Job, room: Room) -> Room {
   // A job that's wholly written, or is waiting for a flush's acknowledgment, is left alone.
   claim if (old job).cursor(old @markers) is none { result == room and job.stage == old job.stage }
   claim if old job.stage is :written { job.stage is :written }
+
+  // Any marker that it adds is for this job, which is then in the chip.
+  claim job.is_in_chip()
+    or (job.stage == old job.stage and @markers.awaited.items() == old @markers.awaited.items())
+  claim only_adds_for(@markers.awaited.items(), old @markers.awaited.items(), job.id)
 
   // The message's sounds are written in order from where the job had got to, each in its word's
   // voice, and the job moves on by just those.
@@ -93,6 +98,9 @@ internal fn Writer.write(edit self, edit job: Job, room: Room) -> Room {
   while job.cursor(@markers) is some(cursor) {
     invariant Chip.write.calls.size == room - left and job.matches(old job)
     invariant @has_same_eras(old self)
+    invariant job.is_in_chip()
+      or (job.stage == old job.stage and @markers.awaited.items() == old @markers.awaited.items())
+    invariant only_adds_for(@markers.awaited.items(), old @markers.awaited.items(), job.id)
     invariant job.sounds_done() == (old job).sounds_done() + sounds_written()
     invariant @voice == voice_after(old @voice, Chip.write.calls)
     invariant Markers.place.calls.size == markers_written()
@@ -143,6 +151,12 @@ internal fn Writer.write(edit self, edit job: Job, room: Room) -> Room {
 
 internal spec fn Writer.has_same_eras(self, other: Writer) -> Bool {
   @markers.era == other.markers.era and @markers.reported_era == other.markers.reported_era
+}
+
+spec fn only_adds_for(marks: [Mark], earlier: [Mark], id: MessageId) -> Bool {
+  every at, mark in marks {
+    if at < earlier.size { mark == earlier[at] } else { mark.message == id }
+  } and earlier.size <= marks.size
 }
 
 spec fn sounds_written() -> Int { Chip.write.calls.count(call => call.args.entry is :sound(_)) }
