@@ -55,6 +55,11 @@ internal fn next_step(
     cursor.sounds == 0 and message.words.get(cursor.words)?.role != :continues_price
   }
 
+  // A section doesn't start until every sound ahead of it has a marker behind it.
+  claim if result is :sounds(_) and cursor.sounds == 0 and message.breaks.has(cursor.words) {
+    cursor.unmarked == 0
+  }
+
   // A word is written in its own voice, and whole if the queue can hold it.
   claim if result is :sounds(count) {
     message.words.get(cursor.words) is some(word)

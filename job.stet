@@ -62,6 +62,11 @@ internal spec fn Job.sounds_done(self) -> Int {
   }
 }
 
+// The number of its sounds that are in the chip with no marker behind them.
+internal spec fn Job.sounds_unmarked(self) -> Int {
+  if @stage is :writing(cursor) { cursor.unmarked } else { 0 }
+}
+
 // Whether the two differ in nothing but their stage.
 internal spec fn Job.matches(self, other: Job) -> Bool {
   @id == other.id

@@ -94,7 +94,7 @@ internal fn report_words(edit job: Job, words: Size, edit events: Events) {
   claim job.id == old job.id
     and job.stage == old job.stage
     and identical(job.message, old job.message)
-  claim job.position == words
+  claim job.position == words and job.moves == old job.moves
   claim events.accounts == with_position(old events.accounts, job.id, words)
 
   first = job.position
@@ -145,7 +145,16 @@ internal fn report_moves(edit job: Job, edit events: Events) {
   claim job.position == position_after(job.message, old job.position, old job.moves)
   claim events.accounts == with_position(old events.accounts, job.id, job.position)
 
+  // Each move that's made is reported, with the word that it led to.
+  claim Events.push.calls.size == Job.make_move.calls.size
+  claim before Events.push(_, event) {
+    made = (old job.moves).first_items(Events.push.calls.size + 1)
+    event == :moved(old job.id, position_after(old job.message, old job.position, made))
+  }
+
   for at, move in job.take_moves() {
+    invariant Events.push.calls.size == Job.make_move.calls.size
+    invariant job.is_finished() or Events.push.calls.size == at
     invariant job.position == position_after(job.message, old job.position, (old job.moves)[..at])
     invariant events.accounts == with_position(old events.accounts, job.id, job.position)
 

@@ -45,6 +45,36 @@ pub type Message {
 // The number of sounds in the first `count` words.
 internal spec fn sounds_in(words: [Word], count: Int) -> Int { words.get(count - 1)?.end else 0 }
 
+// Whether a section other than the first starts with the sound at this position.
+internal spec fn Message.has_break_at(self, sound: Int) -> Bool {
+  any word in @breaks { sounds_in(@words, word) == sound }
+}
+
+// A break that's among a word's sounds is just ahead of that word.
+internal proof fn Message.breaks_between_words(self, word: Int) {
+  require 0 <= word < @words.size
+  claim every sound in @words[word].start..@words[word].end {
+    if @has_break_at(sound) { sound == @words[word].start and @breaks.has(word) }
+  }
+
+  prove every other in @breaks {
+    other == word or not (@words[word].start <= sounds_in(@words, other) < @words[word].end)
+  } by {
+    if other < word {
+      @has_rising_sounds(other, word)
+    } else if other > word + 1 {
+      @has_rising_sounds(word + 1, other)
+    }
+  }
+}
+
+proof fn Message.has_rising_sounds(self, fewer: Int, more: Int) {
+  require 0 <= fewer < more <= @words.size
+  claim sounds_in(@words, fewer) < sounds_in(@words, more)
+
+  if fewer < more - 1 { @has_rising_sounds(fewer, more - 1) }
+}
+
 // Whether the word with this number is just what a caller asked for.
 spec fn Message.has_word(self, at: Int, sounds: [Sound], voice: Voice, role: Role) -> Bool {
   @words.get(at) is some(word)

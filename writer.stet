@@ -69,6 +69,16 @@ internal fn Writer.write(edit self, edit job: Job, room: Room) -> Room {
       and sounds_in((old job).message.words, words) == (old job).sounds_done() + sounds_written()
   }
 
+  // A section's first sound never follows another of the message's without a marker between them.
+  claim before Chip.write(entry) {
+    if entry is :sound(_)
+        and (old job).message.has_break_at((old job).sounds_done() + sounds_written()) {
+      unmarked_after((old job).sounds_unmarked(), Chip.write.calls) == 0
+    }
+  }
+
+  claim job.sounds_unmarked() == unmarked_after((old job).sounds_unmarked(), Chip.write.calls)
+
   // Each marker that's recorded is the next thing to be written, and no other marker is written.
   claim before Chip.write(entry) {
     if entry is :marker(tag) {
@@ -104,6 +114,7 @@ internal fn Writer.write(edit self, edit job: Job, room: Room) -> Room {
     invariant job.sounds_done() == (old job).sounds_done() + sounds_written()
     invariant @voice == voice_after(old @voice, Chip.write.calls)
     invariant Markers.place.calls.size == markers_written()
+    invariant job.sounds_unmarked() == unmarked_after((old job).sounds_unmarked(), Chip.write.calls)
     invariant if (old job).cursor(old @markers) is none { left == room }
     invariant if left == room { identical(job, old job) and identical(self, old self) }
     invariant if job.stage is :written and old job.stage is not :written {
@@ -132,7 +143,10 @@ internal fn Writer.write(edit self, edit job: Job, room: Room) -> Room {
       }
       :sounds(count) => {
         start = job.message.words[cursor.words].start + cursor.sounds
+        proof job.message.breaks_between_words(cursor.words)
         for at, sound in job.message.sounds[start..start + count] {
+          invariant unmarked_after((old job).sounds_unmarked(), Chip.write.calls)
+            == cursor.unmarked + at
           invariant start + at == (old job).sounds_done() + sounds_written()
           invariant @voice == voice_after(old @voice, Chip.write.calls)
           invariant Markers.place.calls.size == markers_written()
@@ -173,6 +187,17 @@ spec fn voice_after(start: Voice, writes: [CallOf<Chip.write>]) -> Voice {
     :pitch(pitch) => Voice { ..voice, pitch }
     :speed(speed) => Voice { ..voice, speed }
     :sound(_) | :marker(_) => voice
+  }
+}
+
+// The number of sounds since the last marker, if there were `start` ahead of these writes.
+spec fn unmarked_after(start: Int, writes: [CallOf<Chip.write>]) -> Int {
+  latest = writes.last() else return start
+  unmarked = unmarked_after(start, writes[..writes.size - 1])
+  match latest.args.entry {
+    :sound(_) => unmarked + 1
+    :marker(_) => 0
+    :pitch(_) | :speed(_) => unmarked
   }
 }
 
