@@ -25,7 +25,7 @@
 - A word that's longer than the chip's queue is streamed. It has a gap only if the caller stops polling for as long as the queue lasts.
 - A short pause is better than a broken word. A word of 14 to 16 sounds nearly fills the queue, and waits until it fits. So it may start one poll late if the chip is still making a sound, or fading after a flush, even in an announcement.
 - A price's words are reported together, once the last has been confirmed.
-- Less urgent speech starts or resumes only once the more urgent has been confirmed or canceled, so there's a pause of one report's delay after an announcement.
+- Less urgent speech starts or resumes only once the more urgent has ended, so there's a pause of one report's delay after an announcement.
 - A message or a section that has been written waits for a free marker before the next one follows it.
 
 ### Canceling
