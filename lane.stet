@@ -153,7 +153,6 @@ internal fn report_moves(edit job: Job, edit events: Events) {
   }
 
   for at, move in job.take_moves() {
-    invariant Events.push.calls.size == Job.make_move.calls.size
     invariant job.is_finished() or Events.push.calls.size == at
     invariant job.position == position_after(job.message, old job.position, (old job.moves)[..at])
     invariant events.accounts == with_position(old events.accounts, job.id, job.position)

@@ -57,6 +57,7 @@ internal proof fn Message.breaks_between_words(self, word: Int) {
     if @has_break_at(sound) { sound == @words[word].start and @breaks.has(word) }
   }
 
+  // Any other break is at least a whole word away, on one side or the other.
   prove every other in @breaks {
     other == word or not (@words[word].start <= sounds_in(@words, other) < @words[word].end)
   } by {

@@ -307,6 +307,7 @@ fn Driver.cancel_all(edit self) {
   claim every jobs in @lanes { jobs.is_empty() }
 
   for lane in reverse 0..@lanes.size {
+    // The more urgent lanes have already been emptied.
     invariant every higher in lane..3 { @lanes[higher].is_empty() }
 
     while @lanes[lane].pop_front() is some(job) { @events.push(:canceled(job.id, job.position)) }
