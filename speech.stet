@@ -375,9 +375,16 @@ fn Driver.confirm(edit self, mark: Mark) {
 
   edit job = @lanes[lane][0]
   report_words(edit job, mark.words, edit @events)
+
+  // The search is slow without this.
+  prove every id, account in @events.accounts { account.lane == (old @events.accounts)[id].lane }
   if job.is_finished() {
     @events.push(:finished(job.id))
     _ = @lanes[lane].pop_front()
+
+    // Each job that's left has moved up by one, and every account is still in its lane.
+    prove every i, left in @lanes[lane] { left.id == (old @lanes)[lane][i + 1].id }
+    prove every id, account in @events.accounts { account.lane == (old @events.accounts)[id].lane }
   }
 }
 
