@@ -1,7 +1,8 @@
 # Notes
 
 ## Open questions
-- **May a quick move take back one that went beyond the last section?** No. The first finishes the message, and any that were made behind it are dropped with no event, though the driver couldn't yet know to refuse them. So the message ends just as it would with prompt reports, but a shopper who overshoots can't come back to it.
+- **What if a lead-in would start inside a price?** It goes further back, to the price's first word, since half a price is a wrong price (rule 2). So it can repeat more words than were asked for. Starting after the price would repeat fewer.
+- **Does a moved message get its lead-in?** Not until the chip has confirmed a word since the move, however often it's interrupted, because the place that was asked for has to be heard first (rule 8). After that it does, and may then go back once to words ahead of that place, within their section.
 
 ## Rules that must always hold
 1. I'm never told that a word was spoken before the chip has confirmed it, that time. A word that I hear again is confirmed again.
@@ -13,6 +14,8 @@
 7. Every message ends exactly once, as finished or as canceled.
 8. After a move, the next thing I hear of that message is the place that I asked for, in its own voice. No late marker shifts it from there.
 9. While paused I hear only urgent speech, and nothing is lost.
+10. However often I'm interrupted, the lead-ins never carry me further and further back.
+11. A message with no lead-in repeats no confirmed word unless I move it.
 
 ## Other rules
 ### The chip
@@ -30,16 +33,16 @@
 
 ### Canceling
 - A keypress silences urgent speech too, and ends a pause.
-- The count in a canceled or resumed event is the word that the message had got to, by reports and reported moves. A few more may have been heard before a cancel, and are never reported.
+- The count in a canceled event is the word that the message's events had got it to, so a lead-in only takes it back once the message has resumed. A few more may have been heard before a cancel, and are never reported.
 - Canceling drops any move that hasn't been reported yet.
-- Canceling a message that's in the chip flushes it, so another message that's in there with it goes back to its last confirmed word.
+- Canceling a message that's in the chip flushes it, so another message that's in there with it is interrupted, and resumes with its lead-in.
 
 ### Sections and moves
 - A section can begin before any word or price. One that gets no words doesn't count, so a plain message is one section.
 - A move by sections leads to a section's start. Before the first means the first, and beyond the last finishes the message. A move to a word inside a price leads to the price's first word.
 - A move is refused, and changes nothing, if the message has ended or has no such word.
 - Sections count from the one that was sounding at the call, however late the reports are. If the message wasn't sounding, they count from where it would have started or resumed. While it waits for a marker at a section's end, that's still the section just heard.
-- Quick moves apply in order, each from where the last one led.
+- Quick moves apply in order, each from where the last one led. One that goes beyond the last section finishes the message, and any behind it are dropped with no event, though they were accepted.
 - If late reports show that the message had been heard to its end, it finishes and its moves are dropped.
 - Moving a message that's in the chip stops the voice, and interrupts whatever is in there. Moving any other disturbs no speech. A moved message keeps its priority and its turn.
 - A move is reported with the word that it led to, or the number of words if it went beyond the last section. That comes after the words confirmed from before it, and words are then reported in order from there.
@@ -49,3 +52,10 @@
 - Pausing interrupts low and normal speech and holds it, along with any that's said later. Going on resumes it as after an announcement. Urgent speech is neither cut nor held.
 - Pausing twice, or going on when not paused, does nothing.
 - Moves and cancels work during a pause, and held messages keep the driver from being idle.
+
+### Lead-ins
+- A message's lead-in is a number of words, from 0 up, and is 0 unless it's given.
+- Whatever interrupted a message, it resumes that many words before its first unconfirmed word, once the late reports are in. It never goes back beyond the start of that word's section.
+- If it's interrupted again before the chip has confirmed anything beyond the words that it's repeating, it starts from the same word as last time.
+- The resumed event gives the word that it really starts from, and words are reported in order from there, so the repeated ones are reported again. A lead-in has no moved event.
+- If late reports show that the message had been heard to its end, it finishes, and nothing is repeated.
