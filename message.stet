@@ -5,6 +5,9 @@ import ./chip { Sound, Voice }
 // Names a message that a driver has been given. The driver never uses one twice.
 pub type MessageId = distinct Int
 
+// A number of words to repeat.
+pub type LeadIn = Int where it >= 0
+
 // A price may take several words, and means something else if its first ones are left out.
 internal type Role = plain | starts_price | continues_price
 
@@ -25,6 +28,8 @@ pub type Move =
 pub type Message {
   // The voice for the words that are added next.
   pub voice: Voice,
+  // How many words the whole message goes back by when it resumes after an interruption.
+  pub lead_in: LeadIn = 0,
   internal readonly sounds: List<Sound> = [],
   internal readonly words: List<Word> = [],
   // The number of words ahead of each section but the first. The last may have no words yet.
@@ -224,7 +229,25 @@ internal fn Message.destination(self, from: Size, move: Move) -> Size {
       if count > @breaks.size - section { return @words.size }
       @breaks[section + count - 1]
     }
-    :to_word(word) => @words[..word + 1].find_last_where(each => each.role is not :continues_price)
-      else panic("a message doesn't start inside a price")
+    :to_word(word) => @start_for(word)
   }
+}
+
+// Returns where to start so as to lead in to this word. That's never in an earlier section, or
+// partway through a price.
+internal fn Message.lead_in_to(self, word: Size) -> Size {
+  proved require word <= @words.size
+
+  section = @section_of(word)
+  first = if section == 0 { 0 } else { @breaks[section - 1] }
+  @start_for(max(first, word - @lead_in))
+}
+
+// Returns the first word of the price that this word is in, or else the word itself.
+fn Message.start_for(self, word: Size) -> Size {
+  proved require word <= @words.size
+
+  if @can_start_at(word) { return word }
+  @words[..word].find_last_where(each => each.role is not :continues_price)
+    else panic("a message doesn't start inside a price")
 }

@@ -76,3 +76,23 @@ test "a move to a word leads there, or to the start of its price" {
 test "a move to a word that isn't there isn't allowed" {
   expect not product().allows(:to_word(each(Int.min_value(), -1, 7, Int.max_value())))
 }
+
+test "a lead-in goes back by its words, within the section, and to the start of a price" {
+  var message = Message()
+  for word in ["green", "tea", "bags"] { message.add_word(word) }
+  message.begin_section()
+  message.add_word("only")
+  message.add_price(["four", "ninety", "nine"])
+  for word in ["a", "tin"] { message.add_word(word) }
+  if each(false, true) { message.begin_section() }
+  expect message.lead_in == 0
+
+  message.lead_in = each(0, 1, 2, 4, Int.max_value())
+  expect [0, 1, 2, 3, 4, 7, 8].map(word => message.lead_in_to(word)) == match message.lead_in {
+    0 => [0, 1, 2, 3, 4, 7, 8]
+    1 => [0, 0, 1, 3, 3, 4, 7]
+    2 => [0, 0, 0, 3, 3, 4, 4]
+    4 => [0, 0, 0, 3, 3, 3, 4]
+    else => [0, 0, 0, 3, 3, 3, 3]
+  }
+}

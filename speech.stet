@@ -41,6 +41,7 @@ claim never uses Events.pop except [Driver.next_event]
 
 pub type Message = message.Message
 pub type MessageId = message.MessageId
+pub type LeadIn = message.LeadIn
 pub type Move = message.Move
 pub type Event = events.Event
 pub type EmptyWord = message.EmptyWord
