@@ -4,19 +4,20 @@ import ./message { MessageId }
 
 pub type Event =
   // The chip has confirmed the word with this number. Words are reported in order, from the start
-  // or from the latest move.
+  // or from the latest `:moved` or `:resumed`.
   | spoken(MessageId, Size)
   // The message was taken out of the chip. Words that had been heard may still be reported.
   | interrupted(MessageId)
-  // An interrupted message is going back into the chip, from the word with this number.
+  // An interrupted message is going back into the chip, from the word with this number, which is
+  // one that has already been reported if it has a lead-in.
   | resumed(MessageId, Size)
   // A move led to the word with this number, or to the number of words if it went beyond the last
   // section.
   | moved(MessageId, Size)
   // The message has been spoken or moved to its end. It's the message's last event.
   | finished(MessageId)
-  // The message was dropped when reports and moves had got it to the word with this number. It's
-  // the message's last event.
+  // The message was dropped when its events had got it to the word with this number. It's the
+  // message's last event.
   | canceled(MessageId, Size)
 
 // What the caller has been told about a message, which has this many words and went in this lane.

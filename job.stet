@@ -16,11 +16,15 @@ internal unique type Job {
   internal readonly message: Message,
   // The word that it has got to, which is the next one to be reported.
   internal readonly position: Size = 0,
+  // The furthest word that markers have got it to, or none if none has arrived since its start or
+  // its latest move. It's ahead of the position while a lead-in is being repeated.
+  internal readonly furthest: Size? = none,
   internal readonly stage: Stage = :waiting,
   // The moves that have been accepted but not yet made, oldest first.
   internal readonly moves: List<Move> = [],
 }
   claim @message.can_start_at(@position)
+  claim if @furthest is some(word) { @position <= word <= @message.words.size }
   claim if @stage is :writing(cursor) { cursor.is_resting_place(@message) }
   claim every move in @moves { @message.allows(move) }
   // Once a move has been accepted, none of the message is in the chip until it has been made.
@@ -44,6 +48,12 @@ internal fn Job.is_settled(self, markers: Markers) -> Bool {
     // Until the chip acknowledges the flush, a late marker may still show that more was heard.
     :interrupted(era) => markers.is_settled(era)
   }
+}
+
+// Returns the word to resume from. A lead-in counts from the furthest word, so that they don't add
+// up, and there's none just after a move, so that the place that was asked for is heard first.
+internal fn Job.resume_point(self) -> Size {
+  if @furthest is some(word) { @message.lead_in_to(word) } else { @position }
 }
 
 // Whether each of these markers that's for this job will arrive before it's settled, if at all.
@@ -92,11 +102,15 @@ internal fn Job.finish_writing(edit self) {
 // Records that the flush which ended this era took the message out of the chip.
 internal fn Job.interrupt(edit self, era: Era) { @stage = :interrupted(era) }
 
+// Records that the message has gone back into the chip. Its words are reported from there.
+internal fn Job.resume(edit self) { @position = @resume_point() }
+
 // Records that the chip has spoken up to the end of the first `words` words.
 internal fn Job.confirm(edit self, words: Size) {
   require @position < words and @message.can_start_at(words)
 
   @position = words
+  @furthest = max(@furthest else words, words)
 }
 
 // Keeps a move until the job is settled.
@@ -113,6 +127,7 @@ internal fn Job.make_move(edit self, move: Move) {
   proved require @message.allows(move) and not @is_in_chip() and not @is_finished()
 
   @position = @message.destination(@position, move)
+  @furthest = none
 }
 
 // Returns where to write from, or none if there's nothing to write now.
@@ -132,11 +147,10 @@ internal fn Job.cursor(self, markers: Markers) -> Cursor? {
 
   match @stage {
     :writing(cursor) => cursor
-    :written => none
-    :waiting | :interrupted(_) => if @is_settled(markers) and @moves.is_empty() {
-      Cursor { words: @position }
-    } else {
-      none
+    :waiting if @moves.is_empty() => Cursor { words: @position }
+    :interrupted(_) if @is_settled(markers) and @moves.is_empty() => Cursor {
+      words: @resume_point(),
     }
+    :waiting | :interrupted(_) | :written => none
   }
 }

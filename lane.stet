@@ -48,7 +48,11 @@ internal fn write_jobs(
     edit job = jobs[at]
     was_interrupted = job.stage is :interrupted(_)
     room = writer.write(edit job, room)
-    if was_interrupted and job.is_in_chip() { events.push(:resumed(job.id, job.position)) }
+    if was_interrupted and job.is_in_chip() {
+      job.resume()
+      events.push(:resumed(job.id, job.position))
+    }
+
     if job.stage is not :written { break }
   }
 

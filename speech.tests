@@ -603,6 +603,188 @@ test "while a section waits for a marker, a move counts from the one just heard"
   expect spelled(Simulation.take_heard()) == "abcdefg"
 }
 
+// The words are "organic green tea in small tins" and "may contain nuts", in four sounds each.
+fn tins(lead_in: LeadIn = 2) -> Message {
+  var message = message_of("orga GREN teas INNN smal TINS | mayy CONT nuts", skimming)
+  message.lead_in = lead_in
+  message
+}
+
+fn announce(edit driver: Driver) -> ignorable MessageId {
+  driver.say(message_of("SHUT", skimming), :urgent)
+}
+
+// Lets speech run for a while, and then pauses it until the next whole second.
+fn pause_after(edit driver: Driver, time: Duration) {
+  run_for(edit driver, time)
+  driver.pause()
+  run_for(edit driver, 1ms * (1000 - Chip.now.ms() % 1000))
+  driver.go_on()
+}
+
+fn resumed_words(events: [Event]) -> List<Size> {
+  events.filter_map(event => if event is :resumed(_, word) { some(word) } else { none })
+}
+
+fn spoken_words(id: MessageId, count: Size) -> List<Event> {
+  List.filled_by(count, word => Event.spoken(id, word))
+}
+
+test "a message resumes with its lead-in, and those words are reported again" {
+  (lead_in, word, repeated) = each((2, 2, "teasINNN"), (0, 4, ""))
+  var driver = Driver()
+  id = driver.say(tins(lead_in))
+  run_for(edit driver, 450ms)
+  alert = announce(edit driver)
+  run_for(edit driver, 1s)
+  expect spelled(Simulation.take_heard()) == "orgaGRENteasINNNsm/SHUT{repeated}smalTINSmayyCONTnuts"
+  expect events_of(edit driver)
+    == spoken_words(id, 4)
+      + [Event.interrupted(id), :spoken(alert, 0), :finished(alert), :resumed(id, word)]
+      + spoken_to_end(id, word, 9)
+}
+
+test "a lead-in stops at the start of its section" {
+  (lead_in, time, word) = each((2, 150ms, 0), (2, 650ms, 6), (2, 750ms, 6), (1_000_000, 450ms, 0))
+  var driver = Driver()
+  driver.say(tins(lead_in))
+  pause_after(edit driver, time)
+  expect resumed_words(events_of(edit driver)) == [word]
+}
+
+test "lead-ins don't add up" {
+  var driver = Driver()
+  driver.say(tins())
+  for time in [450ms, 150ms, 350ms] { pause_after(edit driver, time) }
+  expect resumed_words(events_of(edit driver)) == [2, 2, 3]
+  _ = Simulation.take_heard()
+  run_for(edit driver, 1s)
+  expect spelled(Simulation.take_heard()) == "INNNsmalTINSmayyCONTnuts"
+}
+
+test "a lead-in starts from the same word, however much of it has been repeated" {
+  var driver = Driver()
+  driver.say(tins())
+  for time in [450ms, 0ms, 50ms, 150ms, 250ms, 150ms, 0ms] { pause_after(edit driver, time) }
+  expect resumed_words(events_of(edit driver)) == List.filled(7, 2)
+}
+
+test "a lead-in counts from where late reports get the message to" {
+  Chip.report_delay = 200ms
+  var driver = Driver()
+  id = driver.say(tins(1))
+  run_for(edit driver, 250ms)
+  alert = announce(edit driver)
+  run_for(edit driver, 2s)
+  expect events_of(edit driver)
+    == [Event.interrupted(id)]
+      + spoken_words(id, 2)
+      + [Event.spoken(alert, 0), :finished(alert), :resumed(id, 1)]
+      + spoken_to_end(id, 1, 9)
+}
+
+test "a canceled message's count only goes back once it has resumed" {
+  has_resumed = each(false, true)
+  var driver = Driver()
+  id = driver.say(tins())
+  run_for(edit driver, 450ms)
+  driver.pause()
+  if has_resumed {
+    run_for(edit driver, 550ms)
+    driver.go_on()
+  }
+
+  run_for(edit driver, 50ms)
+  if each(false, true) { driver.cancel(id) } else { driver.silence() }
+  expect events_of(edit driver).last() == :canceled(id, if has_resumed { 2 } else { 4 })
+}
+
+test "a message that has no room to resume in hasn't gone back" {
+  var driver = Driver()
+  id = driver.say(tins())
+  run_for(edit driver, 450ms)
+  driver.pause()
+  run_for(edit driver, 550ms)
+  Chip.room.answer_next(0)
+  driver.go_on()
+  driver.silence()
+  expect events_of(edit driver)[4..] == [:interrupted(id), :canceled(id, 4)]
+}
+
+test "repeated words are heard in their own voices" {
+  var driver = Driver(), message = Message(skimming)
+  message.lead_in = 2
+  for at, word in "orga GREN teas INNN smal TINS mayy CONT nuts".words().list() {
+    if at == 6 { message.begin_section() }
+    message.voice.pitch = if at <= 2 { 3 } else { 12 }
+    message.add_word(word)
+  }
+
+  driver.say(message)
+  pause_after(edit driver, 450ms)
+  _ = Simulation.take_heard()
+  run_for(edit driver, 200ms)
+  heard = Simulation.take_heard()
+  expect spelled(heard) == "teasINNN"
+  expect heard[..4].all(sound => sound.voice == Voice { pitch: 3, speed: 15 })
+  expect heard[4..].all(sound => sound.voice == Voice { pitch: 12, speed: 15 })
+}
+
+test "a message that had been heard to its end repeats nothing" {
+  Chip.report_delay = 200ms
+  var driver = Driver(), message = message_of("teas", skimming)
+  message.lead_in = 2
+  id = driver.say(message)
+  pause_after(edit driver, 150ms)
+  run_for(edit driver, 1s)
+  expect spelled(Simulation.take_heard()) == "teas"
+  expect events_of(edit driver) == [:interrupted(id), :spoken(id, 0), :finished(id)]
+}
+
+test "a lead-in that reaches into a price repeats all of it, and no more the next time" {
+  var driver = Driver(), message = message_of("only $FOUR-nine-FIVE each TINS", skimming)
+  message.lead_in = each(1, 2, 3)
+  driver.say(message)
+  for time in [450ms, 150ms, 350ms] { pause_after(edit driver, time) }
+  expect resumed_words(events_of(edit driver)) == [1, 1, 1]
+  _ = Simulation.take_heard()
+  run_for(edit driver, 1s)
+  expect spelled(Simulation.take_heard()) == "FOURnineFIVEeachTINS"
+}
+
+test "a moved message has no lead-in until a word has been confirmed since the move" {
+  word = each(3, 4)
+  var driver = Driver()
+  id = driver.say(tins())
+  run_for(edit driver, each(150ms, 450ms, 750ms))
+  if each(false, true) { driver.pause() }
+  driver.move(id, :to_word(word))
+  driver.go_on()
+  for time in [50ms, 0ms, 150ms, 150ms] { pause_after(edit driver, time) }
+  expect resumed_words(events_of(edit driver)) == [word, word, word, word - 1, word - 1]
+}
+
+test "a message that's moved before it starts is first heard from there, even if it's interrupted" {
+  var driver = Driver()
+  driver.pause()
+  id = driver.say(tins())
+  driver.move(id, :to_word(4))
+  driver.go_on()
+  announce(edit driver)
+  run_for(edit driver, 1s)
+  expect spelled(Simulation.take_heard()) == "/SHUTsmalTINSmayyCONTnuts"
+}
+
+test "a message gets its lead-in when another is taken out of the chip" {
+  var driver = Driver()
+  driver.say(tins())
+  other = driver.say(message_of("milk"))
+  run_for(edit driver, 850ms)
+  if each(false, true) { driver.cancel(other) } else { driver.move(other, :by_sections(1)) }
+  run_for(edit driver, 1s)
+  expect spelled(Simulation.take_heard()) == "orgaGRENteasINNNsmalTINSmayyCONTnu/mayyCONTnuts"
+}
+
 // These sizes are past what 16 bits can count.
 const huge = 70_000
 
