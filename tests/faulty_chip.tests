@@ -23,6 +23,7 @@ FaultyChip is Chip {
 
 fn random_message(edit rng: random.Rng) -> Message {
   var message = Message()
+  message.lead_in = rng.below(4)
   for _ in 0..rng.below(6) {
     if rng.chance(0.3) { message.begin_section() }
     match rng.below(10) {

@@ -6,7 +6,7 @@
 // In a short message each sound has a code of its own. A long one draws its codes at random, so a
 // slip that goes unnoticed at one sound is caught within the next few.
 
-import speech { Event, MessageId, Move, Priority }
+import speech { Event, LeadIn, MessageId, Move, Priority }
 import speech/chip { Sound, Voice, queue_size }
 import speech/simulator { Heard, fade_time }
 
@@ -17,12 +17,13 @@ pub data Request {
   id: MessageId,
   priority: Priority,
   words: List<Word>,
+  lead_in: LeadIn,
   codes: Set<Sound>,
   said_at: Duration,
   // When its first sound has to begin, if nothing is in its way.
   starts_by: Duration? = none,
-  // When each word was first heard to its end, since the latest move. Those ahead of where that led
-  // only fill their places.
+  // When each word was heard to its end. A move or a resumption forgets those from its word on, and
+  // those that a move skipped only fill their places.
   heard_at: List<Duration> = [],
   // The section that was last heard, or moved to.
   section: Size = 0,
@@ -31,6 +32,11 @@ pub data Request {
   // The word and the sound that come next, or none if speech has to start again.
   next: (Size, Size)? = none,
   reported: Size = 0,
+  // The word that it last started from or was moved to, and the end of the words that it repeats.
+  started_from: Size = 0,
+  repeats_until: Size = 0,
+  // The word that its last lead-in started from, unless it has been moved since.
+  last_lead_in: Size = 0,
   is_interrupted: Bool = false,
   is_canceled: Bool = false,
   ended_at: Duration? = none,
@@ -84,6 +90,27 @@ fn Request.destination(self, move: Move) -> Size {
   }
 }
 
+// Works out where the message resumes from, and notes that it has.
+fn Request.resume(edit self) {
+  if @reported > @repeats_until {
+    var first = @reported
+    while first > 0
+        and @words[first - 1].section == @words[@reported].section
+        and (@reported - first < @lead_in or @words[first].continues_price) {
+      first -= 1
+    }
+
+    // The lead-ins never carry the shopper further and further back.
+    expect first >= @last_lead_in
+    @last_lead_in = first
+    @started_from = first
+    @repeats_until = @reported
+  }
+
+  @reported = @started_from
+  @heard_at.truncate(@reported)
+}
+
 pub fn Listener.is_holding(self, priority: Priority) -> Bool {
   @paused_at is not none and priority is not :urgent
 }
@@ -115,7 +142,7 @@ pub fn Listener.hear(edit self, heard: Heard) {
 
   expect not request.is_interrupted
 
-  // Only a move skips a word or repeats one that was reported, and a price is never entered late.
+  // Speech starts from the word that the events gave, and a price is never entered late.
   (word, sound) = request.next else (request.reported, 0)
   expect word <= request.heard_at.size and word < request.words.size
   expect request.next is not none or not request.words[word].continues_price
@@ -165,7 +192,10 @@ pub fn Listener.read(edit self, event: Event, now: Duration) -> MessageId? {
       request.starts_by = none
     }
     :resumed(_, word) => {
-      expect request.is_interrupted and word == request.reported and request.moves.is_empty()
+      expect request.is_interrupted and request.moves.is_empty()
+      expect word <= request.reported and (word == request.reported or request.lead_in > 0)
+      request.resume()
+      expect word == request.reported
       request.is_interrupted = false
     }
     :moved(_, word) => {
@@ -174,6 +204,9 @@ pub fn Listener.read(edit self, event: Event, now: Duration) -> MessageId? {
       (move, _) = request.moves.remove(0)
       expect word == request.destination(move)
       request.reported = word
+      request.started_from = word
+      request.repeats_until = word
+      request.last_lead_in = 0
       request.heard_at = List.filled(word, now)
       if request.words.get(word) is some(target) { request.section = target.section }
     }

@@ -2,14 +2,14 @@
 // listener.
 
 import random
-import speech { Driver, Message, MessageId, Move, Priority }
+import speech { Driver, LeadIn, Message, MessageId, Move, Priority }
 import speech/chip { Chip, Sound, Voice, queue_size }
 import speech/simulator { SimulatedChip, Simulation, fade_time }
 import ./listener { Listener, Request, Word }
 
 type WordSize = Int where 1 <= it <= queue_size + 4
 type PriceSizes = List<WordSize> where 1 <= it.size <= 3
-type Part = word(WordSize) | price(PriceSizes) | voice(Voice) | section
+type Part = word(WordSize) | price(PriceSizes) | voice(Voice) | section | lead_in(LeadIn)
 type Parts = List<Part> where it.size <= 12
 type SectionCount = Int where -4 <= it <= 4
 type CallMicros = Int where 0 <= it <= 500
@@ -84,6 +84,7 @@ fn Session.say_in(edit self, take codes: List<Sound>, priority: Priority, parts:
         if words.last() is some(last) { section = last.section + 1 }
       }
       :voice(voice) => message.voice = voice
+      :lead_in(count) => message.lead_in = count
       :word(size) => if size <= codes.size {
         sounds = take_codes(edit codes, size)
         message.add_word(sounds)
@@ -106,11 +107,13 @@ fn Session.say_in(edit self, take codes: List<Sound>, priority: Priority, parts:
     and first.sounds.size <= queue_size - 2
   starts_by = if starts_now { some(@chip.now + fade_time + @call_time * 5) } else { none }
   used = Set.of(words.flat_map(word => word.sounds))
+  lead_in = message.lead_in
   id = with Chip = edit @chip { @driver.say(message, priority) }
   @listener.requests.push(Request {
     id,
     priority,
     words,
+    lead_in,
     codes: used,
     said_at: @chip.now,
     starts_by,
@@ -219,6 +222,7 @@ fn random_voice(edit rng: random.Rng) -> Voice {
 }
 
 fn random_part(edit rng: random.Rng) -> Part {
+  if rng.chance(0.1) { return :lead_in(rng.below(5)) }
   match rng.below(7) {
     0 => :voice(random_voice(edit rng))
     1 => :price(List.filled_by(rng.between(1, 3), _ => random_size(edit rng)))
@@ -293,6 +297,26 @@ test "long messages keep the rules while they're skimmed" {
   session.finish()
 }
 
+// Other sessions seldom interrupt one message many times while it's repeating.
+test "lead-ins keep the rules while a message is interrupted again and again" (seed: u64) {
+  var rng = random.new(seed), session = Session(1ms * rng.below(200), 1us * rng.below(500))
+  parts = List.filled_by(30, _ => random_part(edit rng))
+  session.say(:normal, parts + [Part.lead_in(rng.below(6))])
+  for _ in 0..30 {
+    session.act(:poll(u8(rng.below(150))))
+    match rng.below(8) {
+      0 => session.act(:move_to(0, u16(rng.below(1000))))
+      1 => session.act(:move_by(0, rng.between(-1, 0)))
+      2 | 3 => session.say(:urgent, [:word(1)])
+      else => session.pause()
+    }
+
+    session.go_on()
+  }
+
+  session.finish()
+}
+
 // The listener can't place a sound that's cut off, so this has a single move, and the number of
 // each sound's section as its code.
 test "a move counts from the section that was sounding, however late the reports are" (seed: u64) {
@@ -333,6 +357,7 @@ fn message_of(parts: [Part], sounds_of: fn(WordSize) -> List<Sound>) -> Message 
   for part in parts {
     match part {
       :section => {}
+      :lead_in(count) => message.lead_in = count
       :voice(voice) => message.voice = voice
       :word(size) => message.add_word(sounds_of(size))
       :price(sizes) => message.add_price(sizes.map(sounds_of).map(sounds => sounds[..]))
