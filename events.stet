@@ -38,13 +38,15 @@ internal fn Events.open(edit self, lane: Size, words: Size) {
 }
 
 internal fn Events.push(edit self, event: Event) {
-  // Nothing follows a message's end, and its words are reported in order from the latest move. It's
-  // only finished when those have got to its end, and the counts in other events agree with them.
+  // Nothing follows a message's end, and its words are reported in order from the latest move or
+  // resumption, which skips none. It's only finished when those have got to its end, and the count
+  // in a cancellation agrees with them.
   proved require @accounts.get(subject(event)) is some(account)
     and not account.has_ended
     and match event {
       :spoken(_, word) => word == account.position and word < account.words
-      :resumed(_, count) | :canceled(_, count) => count == account.position
+      :resumed(_, word) => word <= account.position
+      :canceled(_, count) => count == account.position
       :moved(_, word) => word <= account.words and account.position < account.words
       :finished(_) => account.position == account.words
       :interrupted(_) => true
@@ -74,9 +76,9 @@ spec fn subject(event: Event) -> Int {
 spec fn Account.after(self, event: Event) -> Account {
   match event {
     :spoken(_, _) => Account { ..self, position: @position + 1 }
-    :moved(_, word) => Account { ..self, position: word }
+    :moved(_, word) | :resumed(_, word) => Account { ..self, position: word }
     :finished(_) | :canceled(_, _) => Account { ..self, has_ended: true }
-    :interrupted(_) | :resumed(_, _) => self
+    :interrupted(_) => self
   }
 }
 

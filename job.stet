@@ -25,6 +25,8 @@ internal unique type Job {
 }
   claim @message.can_start_at(@position)
   claim if @furthest is some(word) { @position <= word <= @message.words.size }
+  // Resuming skips nothing.
+  claim @resume_point() <= @position
   claim if @stage is :writing(cursor) { cursor.is_resting_place(@message) }
   claim every move in @moves { @message.allows(move) }
   // Once a move has been accepted, none of the message is in the chip until it has been made.
@@ -63,10 +65,11 @@ internal spec fn Job.waits_for(self, marks: [Mark]) -> Bool {
   }
 }
 
-// The number of the message's sounds that have been confirmed, or written since the last flush.
+// The number of the message's sounds that are ahead of the next one to be written.
 internal spec fn Job.sounds_done(self) -> Int {
   match @stage {
-    :waiting | :interrupted(_) => sounds_in(@message.words, @position)
+    :waiting => sounds_in(@message.words, @position)
+    :interrupted(_) => sounds_in(@message.words, @resume_point())
     :writing(cursor) => sounds_in(@message.words, cursor.words) + cursor.sounds
     :written => @message.sounds.size
   }
@@ -79,8 +82,22 @@ internal spec fn Job.sounds_unmarked(self) -> Int {
 
 // Whether the two differ in nothing but their stage.
 internal spec fn Job.matches(self, other: Job) -> Bool {
+  @position == other.position and @has_same_history(other)
+}
+
+// Whether it matches `earlier`, except that it has gone back by its lead-in if it has resumed
+// since.
+internal spec fn Job.carries_on(self, earlier: Job) -> Bool {
+  has_resumed = earlier.stage is :interrupted(_) and @is_in_chip()
+  @has_same_history(earlier)
+    and @position == if has_resumed { earlier.resume_point() } else { earlier.position }
+    and (@stage == earlier.stage or @is_in_chip())
+}
+
+// Whether the two differ in nothing but their stage and their position.
+internal spec fn Job.has_same_history(self, other: Job) -> Bool {
   @id == other.id
-    and @position == other.position
+    and @furthest == other.furthest
     and @moves == other.moves
     and identical(@message, other.message)
 }
@@ -132,9 +149,9 @@ internal fn Job.make_move(edit self, move: Move) {
 
 // Returns where to write from, or none if there's nothing to write now.
 internal fn Job.cursor(self, markers: Markers) -> Cursor? {
-  // Speech starts again at the job's position, and never partway through a price.
+  // Speech starts again at the job's position or its lead-in, and never partway through a price.
   claim if not @is_in_chip() and result is some(start) {
-    start.words == @position
+    start.words == (if @stage is :waiting { @position } else { @resume_point() })
       and start.sounds == 0
       and @message.words.get(start.words)?.role != :continues_price
   }

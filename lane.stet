@@ -17,14 +17,18 @@ internal fn write_jobs(
   proved require is_written_in_order(jobs.items()) and agrees_with(jobs.items(), events.accounts)
   proved require has_rising_ids(jobs.items())
     and wait_for(jobs.items(), writer.markers.awaited.items())
-  claim is_written_in_order(jobs.items()) and are_same_jobs(jobs.items(), (old jobs).items())
-  claim events.accounts == old events.accounts and writer.has_same_eras(old writer)
+  claim is_written_in_order(jobs.items()) and carry_on(jobs.items(), (old jobs).items())
+  claim agrees_with(jobs.items(), events.accounts) and writer.has_same_eras(old writer)
+  claim only_shifts(events.accounts, old events.accounts, (old jobs).items())
+  claim events.open_count() == (old events).open_count()
   claim wait_for(jobs.items(), writer.markers.awaited.items())
   claim only_adds_for(
     writer.markers.awaited.items(),
     old writer.markers.awaited.items(),
     (old jobs).items(),
   )
+
+  claim before Events.push(_, event) { event is :resumed(_, _) }
 
   // The chip's queue never overflows.
   claim before Chip.write(_) {
@@ -35,8 +39,10 @@ internal fn write_jobs(
   var room = offered
   for at in 0..jobs.size {
     invariant last Chip.room returned offered and Chip.write.calls.size + room == offered
-    invariant is_written_in_order(jobs.items()) and are_same_jobs(jobs.items(), (old jobs).items())
-    invariant events.accounts == old events.accounts and writer.has_same_eras(old writer)
+    invariant is_written_in_order(jobs.items()) and carry_on(jobs.items(), (old jobs).items())
+    invariant agrees_with(jobs.items(), events.accounts) and writer.has_same_eras(old writer)
+    invariant only_shifts(events.accounts, old events.accounts, (old jobs).items())
+    invariant events.open_count() == (old events).open_count()
     invariant every i in 0..at { jobs[i].stage is :written }
     invariant wait_for(jobs.items(), writer.markers.awaited.items())
     invariant only_adds_for(
@@ -48,15 +54,25 @@ internal fn write_jobs(
     edit job = jobs[at]
     was_interrupted = job.stage is :interrupted(_)
     room = writer.write(edit job, room)
-    if was_interrupted and job.is_in_chip() {
-      job.resume()
-      events.push(:resumed(job.id, job.position))
-    }
-
+    if was_interrupted and job.is_in_chip() { report_resumed(edit job, edit events) }
+    prove agrees_with(jobs.items(), events.accounts)
+    prove only_shifts(events.accounts, old events.accounts, (old jobs).items())
     if job.stage is not :written { break }
   }
 
   offered
+}
+
+// Takes a job that has just gone back into the chip to the word that it started from, and reports
+// that word.
+fn report_resumed(edit job: Job, edit events: Events) {
+  proved require agrees_with([job], events.accounts)
+  claim job.has_same_history(old job) and job.stage == old job.stage
+  claim job.position == (old job).resume_point()
+  claim events.accounts == with_position(old events.accounts, job.id, job.position)
+
+  job.resume()
+  events.push(:resumed(job.id, job.position))
 }
 
 // Notes that a flush has ended this era. A job that's about to be canceled gets no event.
@@ -197,6 +213,19 @@ internal spec fn has_rising_ids(jobs: [Job]) -> Bool {
 // Whether the two differ in nothing but their jobs' stages.
 internal spec fn are_same_jobs(jobs: [Job], others: [Job]) -> Bool {
   jobs.size == others.size and every at, job in jobs { job.matches(others[at]) }
+}
+
+// Whether they're the same jobs, and none has changed its position unless it has resumed.
+internal spec fn carry_on(jobs: [Job], earlier: [Job]) -> Bool {
+  jobs.size == earlier.size and every at, job in jobs { job.carries_on(earlier[at]) }
+}
+
+// Whether the accounts are in the same lanes, and only those of these jobs have changed.
+spec fn only_shifts(accounts: [Account], earlier: [Account], jobs: [Job]) -> Bool {
+  accounts.size == earlier.size and every id, account in accounts {
+    account.lane == earlier[id].lane
+      and (account == earlier[id] or any job in jobs { Int(job.id) == id })
+  }
 }
 
 internal spec fn is_outside_chip(jobs: [Job]) -> Bool {

@@ -237,6 +237,7 @@ internal fn Message.destination(self, from: Size, move: Move) -> Size {
 // partway through a price.
 internal fn Message.lead_in_to(self, word: Size) -> Size {
   proved require word <= @words.size
+  claim result <= word and @can_start_at(result)
 
   section = @section_of(word)
   first = if section == 0 { 0 } else { @breaks[section - 1] }
@@ -246,6 +247,8 @@ internal fn Message.lead_in_to(self, word: Size) -> Size {
 // Returns the first word of the price that this word is in, or else the word itself.
 fn Message.start_for(self, word: Size) -> Size {
   proved require word <= @words.size
+  claim result <= word and @can_start_at(result)
+  claim every at in result + 1..=word { not @can_start_at(at) }
 
   if @can_start_at(word) { return word }
   @words[..word].find_last_where(each => each.role is not :continues_price)

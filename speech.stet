@@ -9,7 +9,7 @@ import ./chip { Chip, Report, queue_size }
 import ./events { Events }
 import ./job { Job }
 import ./lane {
-  agrees_with, are_same_jobs, find_job, has_rising_ids, interrupt_jobs, is_outside_chip,
+  agrees_with, are_same_jobs, carry_on, find_job, has_rising_ids, interrupt_jobs, is_outside_chip,
   is_written_in_order, move_job, report_moves, report_words, wait_for, write_jobs,
 }
 import ./markers { Mark, Markers }
@@ -22,6 +22,7 @@ claim never uses Writer.write except [write_jobs]
 claim never uses Markers.place except [Writer.write]
 claim never uses Job.advance except [Writer.write]
 claim never uses Job.finish_writing except [Writer.write]
+claim never uses Job.resume except [write_jobs]
 claim never uses Chip.flush except [Writer.flush]
 claim never uses Writer.flush except [Driver.interrupt, Driver.silence]
 claim never uses Job.interrupt except [Driver.interrupt]
@@ -215,7 +216,7 @@ pub fn Driver.pause(edit self) uses Chip {
 
 // Ends a pause. What was held resumes as it does after an announcement.
 pub fn Driver.go_on(edit self) uses Chip {
-  claim not @is_paused and @has_same_jobs(old self)
+  claim not @is_paused and @carries_on(old self)
   claim never uses Chip.flush
   claim if not old @is_paused { identical(self, old self) }
 
@@ -432,7 +433,7 @@ fn Driver.make_waiting_moves(edit self) {
 }
 
 fn Driver.refill(edit self) {
-  claim @has_same_jobs(old self) and @writer.has_same_eras(old @writer)
+  claim @carries_on(old self) and @writer.has_same_eras(old @writer)
   claim before Events.push(_, event) { event is :resumed(_, _) }
 
   lane = @top_lane() else return
@@ -449,6 +450,11 @@ spec fn Driver.has_same_jobs(self, other: Driver) -> Bool {
   @events.accounts == other.events.accounts and every lane in 0..3 {
     are_same_jobs(@lanes[lane].items(), other.lanes[lane].items())
   }
+}
+
+// Whether the same messages are waiting, and only those that have resumed have changed their place.
+spec fn Driver.carries_on(self, earlier: Driver) -> Bool {
+  every lane in 0..3 { carry_on(@lanes[lane].items(), earlier.lanes[lane].items()) }
 }
 
 spec fn Driver.has_in_chip_below(self, priority: Priority) -> Bool {
