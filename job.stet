@@ -25,8 +25,12 @@ internal unique type Job {
 }
   claim @message.can_start_at(@position)
   claim if @furthest is some(word) { @position <= word <= @message.words.size }
-  // Resuming skips nothing.
+  // Resuming skips nothing, stays in its section, and only goes back if there's a lead-in.
   claim @resume_point() <= @position
+  claim every start in @message.breaks { not (@resume_point() < start <= @position) }
+  claim if @message.lead_in == 0 { @resume_point() == @position }
+  // Being interrupted and resuming never change where it would resume from.
+  claim every method except [confirm, make_move] { @resume_point() == (old self).resume_point() }
   claim if @stage is :writing(cursor) { cursor.is_resting_place(@message) }
   claim every move in @moves { @message.allows(move) }
   // Once a move has been accepted, none of the message is in the chip until it has been made.
@@ -126,6 +130,18 @@ internal fn Job.resume(edit self) { @position = @resume_point() }
 internal fn Job.confirm(edit self, words: Size) {
   require @position < words and @message.can_start_at(words)
 
+  // Words that are being repeated don't change where it would resume from, and new ones do.
+  claim @resume_point()
+    == if old @furthest is some(word) and words <= word {
+      (old self).resume_point()
+    } else {
+      @message.lead_in_to(words)
+    }
+
+  // A lead-in never starts further back than the last, unless there has been a move since.
+  claim old @furthest is none or @resume_point() >= (old self).resume_point()
+  claim @furthest is some(word) and word >= words and word >= (old @furthest else 0)
+
   @position = words
   @furthest = max(@furthest else words, words)
 }
@@ -142,6 +158,9 @@ internal fn Job.take_moves(edit self) -> List<Move> { replace(edit @moves, []) }
 
 internal fn Job.make_move(edit self, move: Move) {
   proved require @message.allows(move) and not @is_in_chip() and not @is_finished()
+
+  // No lead-in shifts it from where the move leads.
+  claim @resume_point() == @position
 
   @position = @message.destination(@position, move)
   @furthest = none

@@ -28,7 +28,10 @@ internal fn write_jobs(
     (old jobs).items(),
   )
 
-  claim before Events.push(_, event) { event is :resumed(_, _) }
+  // A resumed event gives the word that the job was written from.
+  claim before Events.push(_, event) {
+    any job in old jobs { event == :resumed(job.id, job.resume_point()) }
+  }
 
   // The chip's queue never overflows.
   claim before Chip.write(_) {
@@ -162,6 +165,7 @@ internal fn report_moves(edit job: Job, edit events: Events) {
     and job.stage == old job.stage
     and identical(job.message, old job.message)
   claim job.moves.is_empty()
+  claim if not (old job).moves.is_empty() { job.resume_point() == job.position }
   claim job.position == position_after(job.message, old job.position, old job.moves)
   claim events.accounts == with_position(old events.accounts, job.id, job.position)
 
@@ -173,6 +177,7 @@ internal fn report_moves(edit job: Job, edit events: Events) {
   }
 
   for at, move in job.take_moves() {
+    invariant at == 0 or job.resume_point() == job.position
     invariant job.is_finished() or Events.push.calls.size == at
     invariant job.position == position_after(job.message, old job.position, (old job.moves)[..at])
     invariant events.accounts == with_position(old events.accounts, job.id, job.position)

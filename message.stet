@@ -102,6 +102,7 @@ spec fn Message.extends(self, earlier: Message, count: Int) -> Bool {
     and earlier.words.is_prefix_of(@words)
     and earlier.sounds.is_prefix_of(@sounds)
     and @voice == earlier.voice
+    and @lead_in == earlier.lead_in
     and @breaks == earlier.breaks
 }
 
@@ -114,6 +115,7 @@ pub EmptyWord is Shown {
 
 pub fn Message.new(voice: Voice = Voice {}) -> Message {
   claim result.voice == voice and result.words.is_empty() and result.breaks.is_empty()
+  claim result.lead_in == 0
 
   Message { voice }
 }
@@ -238,6 +240,11 @@ internal fn Message.destination(self, from: Size, move: Move) -> Size {
 internal fn Message.lead_in_to(self, word: Size) -> Size {
   proved require word <= @words.size
   claim result <= word and @can_start_at(result)
+  claim every start in @breaks { not (result < start <= word) }
+
+  // It only repeats fewer words if its section has no more, and more to get to a price's start.
+  claim result <= word - @lead_in or result == 0 or @breaks.has(result)
+  claim every at in result + 1..=word - @lead_in { @words.get(at)?.role == :continues_price }
 
   section = @section_of(word)
   first = if section == 0 { 0 } else { @breaks[section - 1] }
