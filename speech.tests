@@ -855,3 +855,24 @@ test "a huge message is skimmed by as many quick moves as it has sections" {
   expect spelled(Simulation.take_heard()) == "/tea"
   expect events_of(edit driver)[1..=huge] == List.filled_by(huge, at => Event.moved(id, 2 * at + 2))
 }
+
+test "a huge lead-in repeats a huge message, and a short one a huge price" {
+  (lead_in, separator) = each((Int.max_value(), " "), (1, "-"))
+  var driver = Driver()
+  var message = message_of("$a" + "{separator}a".repeat(huge - 1) + " $tea", skimming)
+  message.lead_in = lead_in
+  id = driver.say(message)
+  for _ in 0..huge + 1 {
+    Simulation.advance(25ms)
+    driver.poll()
+  }
+
+  driver.pause()
+  driver.go_on()
+  run_until_idle(edit driver)
+  expect spelled(Simulation.take_heard()) == "{"a".repeat(huge)}t/{"a".repeat(huge)}tea"
+  expect events_of(edit driver)
+    == spoken_words(id, huge)
+      + [Event.interrupted(id), :resumed(id, 0)]
+      + spoken_to_end(id, 0, huge + 1)
+}

@@ -60,6 +60,19 @@ fn skip_sections(edit driver: Driver, count: Size) {
   while driver.move(id, :by_sections(1)) { _ = run_polls(edit driver, 1, 10ms) }
 }
 
+// Says a message up to its last word, whose lead-in goes back over a price of this many, and
+// pauses.
+fn pause_after_price(edit driver: Driver, count: Size) {
+  var message = Message(Voice { speed: 15 }), words = 0
+  message.lead_in = 1
+  message.add_price(List.filled(count, "ten".bytes))
+  message.add_word("each")
+  driver.say(message)
+  while words < count { words += run_polls(edit driver, 1, 25ms) }
+  driver.pause()
+  _ = run_polls(edit driver, 1, 25ms)
+}
+
 fn report(what: Str, start: MonotonicTime) { Console.print("{what}: {Clock.monotonic() - start}") }
 
 fn main() {
@@ -75,6 +88,12 @@ fn main() {
     start = Clock.monotonic()
     skip_sections(edit driver, backlog)
     report("skipping {backlog} sections, one at a time", start)
+
+    pause_after_price(edit driver, backlog)
+    start = Clock.monotonic()
+    driver.go_on()
+    report("leading in from the start of a price of {backlog} words", start)
+    driver.silence()
 
     start = Clock.monotonic()
     ids = List.filled_by(backlog, _ => driver.say(product()))
