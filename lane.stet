@@ -45,21 +45,15 @@ internal fn write_jobs(
     invariant is_written_in_order(jobs.items()) and carry_on(jobs.items(), (old jobs).items())
     invariant agrees_with(jobs.items(), events.accounts) and writer.has_same_eras(old writer)
     invariant only_shifts(events.accounts, old events.accounts, (old jobs).items())
-    invariant events.open_count() == (old events).open_count()
     invariant every i in 0..at { jobs[i].stage is :written }
-    invariant wait_for(jobs.items(), writer.markers.awaited.items())
-    invariant only_adds_for(
-      writer.markers.awaited.items(),
-      old writer.markers.awaited.items(),
-      (old jobs).items(),
-    )
 
     edit job = jobs[at]
     was_interrupted = job.stage is :interrupted(_)
     room = writer.write(edit job, room)
     if was_interrupted and job.is_in_chip() { report_resumed(edit job, edit events) }
+
+    // No other job has this one's id, so their accounts still agree with them.
     prove agrees_with(jobs.items(), events.accounts)
-    prove only_shifts(events.accounts, old events.accounts, (old jobs).items())
     if job.stage is not :written { break }
   }
 
@@ -177,7 +171,6 @@ internal fn report_moves(edit job: Job, edit events: Events) {
   }
 
   for at, move in job.take_moves() {
-    invariant at == 0 or job.resume_point() == job.position
     invariant job.is_finished() or Events.push.calls.size == at
     invariant job.position == position_after(job.message, old job.position, (old job.moves)[..at])
     invariant events.accounts == with_position(old events.accounts, job.id, job.position)

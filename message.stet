@@ -69,6 +69,7 @@ internal proof fn Message.breaks_between_words(self, word: Int) {
     if other < word {
       @has_rising_sounds(other, word)
     } else if other > word + 1 {
+      // A break beyond the next word is further on still.
       @has_rising_sounds(word + 1, other)
     }
   }
