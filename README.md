@@ -1,5 +1,5 @@
 # speech
-A driver for a speech chip with a queue of 16 entries and 4 reusable progress markers, and a simulation of that chip. It keeps the queue fed, silences it at once, and resumes from the right word after an urgent announcement. A message can be skimmed by section, and paused.
+A driver for a speech chip with a queue of 16 entries and 4 reusable progress markers, and a simulation of that chip. It keeps the queue fed, silences it at once, and resumes from the right word after an urgent announcement. A message can be skimmed by section, paused, and given a few words to repeat when it resumes.
 
 Add it to a program with `stet add PATH/TO/THIS/FOLDER shop/speech`, and then:
 
@@ -39,6 +39,7 @@ None of them waits.
 | `message.add_word(sounds)` | Adds a word, in the pitch and speed that `message.voice` has now (each from 0 to 15). |
 | `message.add_price(words)` | Adds words that start again from the first if they're interrupted. |
 | `message.begin_section()` | Makes the next word or price the start of a section. One that gets no words doesn't count. |
+| `message.lead_in = count` | Makes the message go back this many words when it resumes, within their section, and further if it needs to reach a price's start. Those words are reported again. It's 0 unless it's set. |
 | `driver.say(message, priority)` | Queues a message and returns its id. `:low`, `:normal` and `:urgent` each interrupt those before them, and equals wait their turn. |
 | `driver.silence()` | Flushes the chip, cancels every message and ends a pause. Call it on a keypress. |
 | `driver.cancel(id)` | Cancels one message. |
@@ -55,23 +56,25 @@ For other hardware, provide the four operations of the `Chip` port in chip.stet.
 
 ## How it works
 - **Markers** go after each word while there are plenty, and are spread out as they run short. The last one is kept for a price's edge or the end of a section or a message, and none goes inside a price. Those two ends always get one, and wait for it if need be. Speech resumes from the last marker that the chip reported, so it may repeat a few words.
+- **A lead-in** counts back from the furthest word that markers have got the message to, so repeating words doesn't shift it. A move forgets that word, so there's no lead-in until the next marker.
 - **Late markers** are told from new ones by counting the chip's acknowledgments of flushes. So new speech can reuse every marker at once, and a late one still counts for the interrupted message that it came from.
 - **A move** of a message that's in the chip flushes it at once, and is made when that flush is acknowledged. By then every marker that the chip passed has arrived, and there's one between each two sections, so the message's position is in the section that was sounding. The voice goes on after one report's delay.
 - **From keypress to silence** takes one call to the chip, which `silence` makes before any other work, and then the chip's fade, which is 2 ms in the simulation. `pause` and `move` first only look up what to stop. A key that's pressed during another of the driver's calls waits for it. A `poll` makes at most 35 calls to the chip, and one more for each report.
 
-bench/main.stet runs a day of skimming, with two flushes a second, in about 0.3 s, including the simulated chip. With a million messages waiting, an announcement cuts in within a few microseconds, though canceling one from the middle, or moving it beyond its end, takes milliseconds, and a `say` that has to enlarge the backlog can take tens of them.
+bench/main.stet runs a day of skimming, with two flushes a second, in about 0.3 s, including the simulated chip. With a million messages waiting, an announcement cuts in within a few microseconds, though canceling one from the middle, or moving it beyond its end, takes milliseconds, and a `say` that has to enlarge the backlog can take tens of them. Leading in from the start of a price of a million words takes 2 to 3 ms.
 
 ## What's proved, and what isn't
 These are proved, for messages of any length and any order of calls:
 - **No word is reported early.** A `:spoken` event only comes from `poll`, just after it has read a marker from the chip, and only for a word that the marker stands for.
 - **A marker stands for just the words ahead of it.** A message holds the sounds, voices, prices and sections that were added to it. Its sounds are written in order from where it had got to, with none left out, each behind the settings of its word's voice, even after a flush. A marker never goes inside a word or a price, and one section never follows another without a marker between them.
-- **Resuming skips nothing.** No message carries on from sounds that a flush threw away. It waits for that flush's acknowledgment, and starts again right after its last confirmed word, or where a later move led, which is never partway through a price.
+- **Resuming skips nothing.** No message carries on from sounds that a flush threw away. It waits for that flush's acknowledgment, and starts again right after its last confirmed word, or earlier by a lead-in, or where a later move led. That's never partway through a price.
+- **A lead-in goes back by just its words.** It only repeats fewer at a section's start, which it never crosses, and more to get to a price's start. It counts from the furthest confirmed word, so a message resumes from the same word until something beyond that is confirmed, and no lead-in starts further back than the last unless there has been a move between them. The `:resumed` event gives the word that it's written from. With a lead-in of 0, resuming never takes a message back.
 - **A late marker never advances a newer message.** One that arrives ahead of a flush's acknowledgment is never matched with one written after that flush. A marker only advances the message that it was written for, and no id is used twice.
-- **A move leads where it was asked to.** It's refused just when the message has ended or has no such word, and then changes nothing. Once it's accepted, none of the message is written until it has been made. It's only made when no marker of that message can still arrive, so none can shift it afterwards. Moves are made in order, the first from where the reports had got to and each other from where the last led, until one finishes the message. Each that's made is reported with that word.
-- **Pausing.** Only urgent speech is in the chip during a pause, and only `go_on` or `silence` ends one. Neither `pause` nor `go_on` drops a message or changes where it has got to.
+- **A move leads where it was asked to.** It's refused just when the message has ended or has no such word, and then changes nothing. Once it's accepted, none of the message is written until it has been made. It's only made when no marker of that message can still arrive, so none can shift it afterwards, and no lead-in does until another word has been confirmed. Moves are made in order, the first from where the reports had got to and each other from where the last led, until one finishes the message. Each that's made is reported with that word.
+- **Pausing.** Only urgent speech is in the chip during a pause, and only `go_on` or `silence` ends one. Neither `pause` nor `go_on` drops a message or changes where it has got to, except that one that resumes goes back by its lead-in.
 - **Stopping.** `silence` makes one call to the chip, the flush, before it discards any message, and leaves none waiting. `cancel` flushes just when its message is in the chip, and leaves none of it there. `say` flushes just when less urgent speech is in the chip, `pause` just when low or normal speech is, and `move` just when it's accepted and its message is. A message is only canceled by `silence`, or by `cancel` with its id.
 - **Priorities.** Nothing is in the chip while a more urgent message waits, or before an older one of its own priority has been written in full.
-- **Events.** Words are reported in order, from the start or from the latest `:moved`. A message is only `:finished` once those events have got to its end, and the counts in `:resumed` and `:canceled` agree with them. No event follows either ending, and the driver is idle just when every message has had one.
+- **Events.** Words are reported in order, from the start or from the latest `:moved` or `:resumed`. A message is only `:finished` once those events have got to its end, the count in `:canceled` agrees with them, and that in `:resumed` is never beyond them. No event follows either ending, and the driver is idle just when every message has had one.
 - **The chip's limits.** A refill never writes more than the chip said it had room for, and never stops inside a word that fits the queue. No marker is written again until it has been reported or flushed.
 
 The proofs stop at the `Chip` port. They're about what the driver writes and reads, so they only say what's heard if the chip keeps the rules in chip.stet, and nothing else uses it. They rule out wrong steps, and don't say that speech keeps moving, how long a call takes or that it never panics.
@@ -87,4 +90,4 @@ These are only tested:
 - That a faulty chip's reports can't make the driver panic.
 - Which other boundaries get a marker, that `:interrupted` and `:resumed` come in turn, and the simulated chip itself.
 
-tests/ runs generated sessions, with moves, pauses, stalls, slow reports and messages of up to about 600 words, against a plain model of a listener who checks each rule in NOTES.md. speech.tests also has a message, a word, a backlog and a run of quick moves that are each 70,000 long.
+tests/ runs generated sessions, with moves, pauses, lead-ins, stalls, slow reports and messages of up to about 600 words, against a plain model of a listener who checks each rule in NOTES.md. speech.tests also has a message, a word, a backlog, a lead-in and a run of quick moves that are each 70,000 long.
