@@ -8,8 +8,8 @@ pub type Event =
   | spoken(MessageId, Size)
   // The message was taken out of the chip. Words that had been heard may still be reported.
   | interrupted(MessageId)
-  // An interrupted message is going back into the chip, from the word with this number, which is
-  // one that has already been reported if it has a lead-in.
+  // An interrupted message is going back into the chip, from the word with this number. Any words
+  // that its lead-in repeats are reported again.
   | resumed(MessageId, Size)
   // A move led to the word with this number, or to the number of words if it went beyond the last
   // section.

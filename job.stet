@@ -30,7 +30,9 @@ internal unique type Job {
   claim every start in @message.breaks { not (@resume_point() < start <= @position) }
   claim if @message.lead_in == 0 { @resume_point() == @position }
   // Being interrupted and resuming never change where it would resume from.
-  claim every method except [confirm, make_move] { @resume_point() == (old self).resume_point() }
+  claim every method except [confirm, make_move] {
+    @furthest == old @furthest and @resume_point() == (old self).resume_point()
+  }
   claim if @stage is :writing(cursor) { cursor.is_resting_place(@message) }
   claim every move in @moves { @message.allows(move) }
   // Once a move has been accepted, none of the message is in the chip until it has been made.
@@ -140,7 +142,7 @@ internal fn Job.confirm(edit self, words: Size) {
 
   // A lead-in never starts further back than the last, unless there has been a move since.
   claim old @furthest is none or @resume_point() >= (old self).resume_point()
-  claim @furthest is some(word) and word >= words and word >= (old @furthest else 0)
+  claim @furthest == max(words, old @furthest else 0)
 
   @position = words
   @furthest = max(@furthest else words, words)
