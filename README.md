@@ -64,29 +64,36 @@ For other hardware, provide the four operations of the `Chip` port in chip.stet.
 bench/main.stet runs a day of skimming, with two flushes a second, in about 0.3 s, including the simulated chip. With a million messages waiting, an announcement cuts in within a few microseconds, though canceling one from the middle, or moving it beyond its end, takes milliseconds, and a `say` that has to enlarge the backlog can take tens of them. Leading in from the start of a price of a million words takes 2 to 3 ms.
 
 ## What's proved, and what isn't
-These are proved, for messages of any length and any order of calls:
-- **No word is reported early.** A `:spoken` event only comes from `poll`, just after it has read a marker from the chip, and only for a word that the marker stands for.
-- **A marker stands for just the words ahead of it.** A message holds the sounds, voices, prices and sections that were added to it. Its sounds are written in order from where it had got to, with none left out, each behind the settings of its word's voice, even after a flush. A marker never goes inside a word or a price, and one section never follows another without a marker between them.
-- **Resuming skips nothing.** No message carries on from sounds that a flush threw away. It waits for that flush's acknowledgment, and starts again right after its last confirmed word, or earlier by a lead-in, or where a later move led. That's never partway through a price.
-- **A lead-in goes back by just its words.** It only repeats fewer at a section's start, which it never crosses, and more to get to a price's start. It counts from the furthest confirmed word, so a message resumes from the same word until something beyond that is confirmed, and no lead-in starts further back than the last unless there has been a move between them. The `:resumed` event gives the word that it's written from. With a lead-in of 0, resuming never takes a message back.
-- **A late marker never advances a newer message.** One that arrives ahead of a flush's acknowledgment is never matched with one written after that flush. A marker only advances the message that it was written for, and no id is used twice.
-- **A move leads where it was asked to.** It's refused just when the message has ended or has no such word, and then changes nothing. Once it's accepted, none of the message is written until it has been made. It's only made when no marker of that message can still arrive, so none can shift it afterwards, and no lead-in does until another word has been confirmed. Moves are made in order, the first from where the reports had got to and each other from where the last led, until one finishes the message. Each that's made is reported with that word.
-- **Pausing.** Only urgent speech is in the chip during a pause, and only `go_on` or `silence` ends one. Neither `pause` nor `go_on` drops a message or changes where it has got to, except that one that resumes goes back by its lead-in.
-- **Stopping.** `silence` makes one call to the chip, the flush, before it discards any message, and leaves none waiting. `cancel` flushes just when its message is in the chip, and leaves none of it there. `say` flushes just when less urgent speech is in the chip, `pause` just when low or normal speech is, and `move` just when it's accepted and its message is. A message is only canceled by `silence`, or by `cancel` with its id.
-- **Priorities.** Nothing is in the chip while a more urgent message waits, or before an older one of its own priority has been written in full.
-- **Events.** Words are reported in order, from the start or from the latest `:moved` or `:resumed`. A message is only `:finished` once those events have got to its end, the count in `:canceled` agrees with them, and that in `:resumed` is never beyond them. No event follows either ending, and the driver is idle just when every message has had one.
-- **The chip's limits.** A refill never writes more than the chip said it had room for, and never stops inside a word that fits the queue. No marker is written again until it has been reported or flushed.
+The proofs are about what the driver writes to the `Chip` port and reads from it. So they only say what's heard if the chip keeps the rules in chip.stet, and only one driver ever uses it. They rule out wrong steps, and don't say that speech keeps moving, how long a call takes or that it never panics.
 
-The proofs stop at the `Chip` port. They're about what the driver writes and reads, so they only say what's heard if the chip keeps the rules in chip.stet, and nothing else uses it. They rule out wrong steps, and don't say that speech keeps moving, how long a call takes or that it never panics.
+A word is *confirmed* once the chip has reported a marker behind it. Not every word gets its own marker, so resuming can also repeat words that were heard but not confirmed. No limit on those is proved, and there are more with short words or slow reports. A message is *in the chip* from its first write until it finishes or is flushed, even if it isn't the one that's sounding.
+
+These are proved, for messages of any length and any order of calls:
+- **No word is reported early.** A `:spoken` event only comes from `poll`, for a word that the chip has just confirmed.
+- **What's written is what was added.** A message's sounds are written in order from where it starts, with none left out, and each in its word's voice, even after a flush.
+- **A marker stands for just the words ahead of it.** None goes inside a word or a price, and there's one between each two sections.
+- **Resuming skips nothing.** An interrupted message waits until the chip has acknowledged the flush. It then starts at its first unconfirmed word, or earlier by its lead-in, or where a move led. That's never partway through a price, and it's the word that `:resumed` gives.
+- **A lead-in goes back by its number of words,** counting from the furthest point that's been confirmed since the message's start or its last move. It stops at its section's start, and only goes further to reach a price's start. A lead-in of 0 never goes back.
+- **Lead-ins don't add up.** Unless it's moved, a message resumes from the same word until a new word is confirmed, and no lead-in starts further back than the last.
+- **A late marker never advances a newer message.** A marker only advances the message that it was written for. One from before a flush is never taken for one from after it, and no id is used twice.
+- **A move leads where it was asked to.** Moves are made in order, the first from where the reports had got to and each other from where the last led. Each one that's made is reported with its word. No late marker shifts the message from there, and it has no lead-in until another word is confirmed.
+- **A move is refused just when the message has ended or has no such word,** and then nothing changes. Once one is accepted, no more of the message is written until it's made. It's never made if the message ends first, by a cancel, an earlier move, or late reports that it was heard to its end.
+- **Only urgent speech is in the chip during a pause,** and only `go_on` or `silence` ends one. Pausing and going on drop no message, and change no message's place except by its lead-in.
+- **`silence` flushes the chip before it discards any message,** and then leaves none waiting. That's its only call to the chip.
+- **Other calls flush just when they have to:** `cancel` or an accepted `move` if its message is in the chip, `pause` if low or normal speech is, and `say` if less urgent speech is and the new message has words.
+- **A message is only canceled by `silence`, or by `cancel` with its id,** and none of it is left in the chip.
+- **Messages keep their turn.** None is in the chip while a more urgent one waits, or before the older ones of its own priority have been written in full.
+- **Events agree with each other.** Words are reported in order, from the start or from the latest `:moved` or `:resumed`. `:resumed` never skips ahead of the word that those events have got to, `:canceled` gives that word, and `:finished` only comes when they've got to the end. No event follows either ending, and the driver is idle just when every message has had one.
+- **The chip's limits are kept.** A refill never writes more than the chip said it had room for, and never stops inside a word that fits the queue. No marker is written again until it has been reported or flushed.
 
 These are checked at run time, and a failure panics:
-- A marker for a message that hasn't ended is for the oldest of its priority, and moves it forward to a place outside a price. It's proved that no such marker is ignored.
+- A marker is for the oldest message of its priority, and advances it to a place outside a price. The exception is a marker whose message has ended, and it's proved that only those are ignored.
 - The indexes and counts that `stet check -v` lists.
 
 These are only tested:
 - **The time from keypress to silence.** test/keypress.stet gives `silence`, `pause`, an announcement, and a `cancel` or either move of the current message half a millisecond each to reach the chip, with a million messages waiting behind one of a million sections.
 - **That a move counts from the section that's heard at the call.** The steps that it rests on are proved above, but not the whole, since that depends on the chip.
-- **That speech keeps moving:** the queue is refilled with no gaps, no call leaves the chip silent partway through a message of one section, confirmed words and moves are reported promptly, held speech resumes after `go_on`, and every message does end. All that's proved is that every `poll` tries a refill, even if it fails.
+- **That speech keeps moving:** the queue is refilled with no gaps, no call leaves the chip silent partway through a message of one section, an announcement starts at once, even during a pause, confirmed words and moves are reported promptly, held speech resumes after `go_on`, and a message that's left alone does end. All that's proved is that every `poll` tries a refill, even if it fails.
 - That a faulty chip's reports can't make the driver panic.
 - Which other boundaries get a marker, that `:interrupted` and `:resumed` come in turn, and the simulated chip itself.
 
