@@ -785,6 +785,49 @@ test "a message gets its lead-in when another is taken out of the chip" {
   expect spelled(Simulation.take_heard()) == "orgaGRENteasINNNsmalTINSmayyCONTnu/mayyCONTnuts"
 }
 
+test "a new driver drops the reports that an earlier one left unread" {
+  Chip.report_delay = 200ms
+  var earlier = Driver(), driver = Driver()
+  earlier.say(message_of("teas", skimming))
+  run_for(edit earlier, 150ms)
+  earlier.silence()
+  Simulation.advance(850ms)
+  _ = Simulation.take_heard()
+
+  id = driver.say(message_of("refrigerated", skimming))
+  run_for(edit driver, 495ms)
+  heard = Simulation.take_heard()
+  expect spelled(heard) == "refrigerated" and heard[0].start == 1s and heard[11].end == 1300ms
+  expect driver.next_event() is none
+  run_for(edit driver, 5ms)
+  expect events_of(edit driver) == spoken_to_end(id, 0, 1)
+}
+
+test "a new driver stops what an earlier one left in the chip" {
+  Chip.report_delay = each(5ms, 200ms)
+  var earlier = Driver(), driver = Driver()
+  earlier.say(tins(0))
+  run_for(edit earlier, 250ms)
+  alert = announce(edit driver)
+  run_for(edit driver, 2s)
+  heard = Simulation.take_heard()
+  expect spelled(heard) == "orgaGRENte/SHUT" and heard[10].end == 252ms
+  expect events_of(edit driver) == spoken_to_end(alert, 0, 1)
+}
+
+test "a new driver doesn't speak in an earlier one's voice" {
+  var earlier = Driver(), driver = Driver()
+  earlier.say(message_of("teas", skimming))
+  run_for(edit earlier, 500ms)
+  _ = Simulation.take_heard()
+
+  driver.say(message_of("SHUT"), :urgent)
+  run_for(edit driver, 1s)
+  heard = Simulation.take_heard()
+  expect spelled(heard) == "SHUT" and heard.all(sound => sound.voice == Voice {})
+  expect heard[0].start == 500ms and heard[3].end == 740ms
+}
+
 // These sizes are past what 16 bits can count.
 const huge = 70_000
 
