@@ -35,6 +35,9 @@ internal unique type Markers {
   // No marker is left behind from an era that's over, where it would hold up the others.
   claim every mark in @awaited { @reported_era <= mark.era <= @era }
   claim is_oldest_first(@awaited.items())
+  // Until the first flush is acknowledged, any marker may be an earlier driver's. So none of those
+  // can stand for a word.
+  claim every mark in @awaited { mark.era > 0 }
   // The markers that aren't free are those of this era, and their tags lead up to the next one.
   claim marker_count - @free <= @awaited.size
   claim every at, mark in @awaited {

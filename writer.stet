@@ -32,6 +32,9 @@ internal fn Writer.flush(edit self) {
 // Writes as much of the job as the chip can take now, and returns the room that's left.
 internal fn Writer.write(edit self, edit job: Job, room: Room) -> Room {
   proved require not job.is_finished()
+
+  // Only a flush makes the chip's voice, queue and markers what this takes them to be.
+  proved require @markers.era > 0
   claim before Chip.write(_) { Chip.write.calls.size < room }
   claim Chip.write.calls.size == room - result
   claim job.matches(old job) and @has_same_eras(old self)

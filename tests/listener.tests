@@ -49,6 +49,10 @@ pub data Listener {
   last_end: Duration = 0ms,
   // When the chip should have known of the pause, if there is one.
   paused_at: Duration? = none,
+  // The codes that earlier drivers may have left in the chip, and when it should have been told to
+  // drop them. That's none until the new driver has had to take it over.
+  left_over: Set<Sound> = Set(),
+  taken_over_at: Duration? = none,
 }
 
 pub fn Listener.unended(self) -> List<Request> { @requests.filter(each => each.ended_at is none) }
@@ -56,8 +60,16 @@ pub fn Listener.unended(self) -> List<Request> { @requests.filter(each => each.e
 // Forgets the messages that can't be heard any more, and returns the codes that are left to use.
 pub fn Listener.unused_codes(edit self, now: Duration) -> List<Sound> {
   @requests.retain(each => not (each.ended_at is some(end) and end + fade_time < now))
-  used = Set.of(@requests.flat_map(each => each.codes.keys()))
+  if @taken_over_at is some(end) and end + fade_time < now { @left_over = Set() }
+  used = Set.of(@requests.flat_map(each => each.codes.keys())).union(@left_over)
   List.filled_by(256, code => u8(code)).filter(code => not used.has(code))
+}
+
+// Notes that the program has started again. It knows of no message, and isn't paused.
+pub fn Listener.restart(edit self) {
+  for request in replace(edit @requests, []) { @left_over.add_all(request.codes) }
+  @taken_over_at = none
+  @paused_at = none
 }
 
 // Notes that the shopper asked for a message to stop, and that the chip should know by `deadline`.
@@ -116,6 +128,11 @@ pub fn Listener.is_holding(self, priority: Priority) -> Bool {
 }
 
 pub fn Listener.hear(edit self, heard: Heard) {
+  if @left_over.has(heard.sound) {
+    if @taken_over_at is some(deadline) { expect heard.end <= deadline + fade_time }
+    return
+  }
+
   at = @requests.find_where(each => each.codes.has(heard.sound))
     else panic("a sound was heard long after its message had ended")
   @expect_turn(@requests[at], heard.start)

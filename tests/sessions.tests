@@ -1,9 +1,9 @@
-// Runs the driver through sessions of callers, keypresses, stalls and slow reports, with a
-// listener.
+// Runs the driver through sessions of callers, keypresses, stalls, slow reports and restarts, with
+// a listener.
 
 import random
 import speech { Driver, LeadIn, Message, MessageId, Move, Priority }
-import speech/chip { Chip, Sound, Voice, queue_size }
+import speech/chip { Chip, Report, Sound, Voice, queue_size }
 import speech/simulator { SimulatedChip, Simulation, fade_time }
 import ./listener { Listener, Request, Word }
 
@@ -30,6 +30,7 @@ type Action =
   | stall(u8)
   | wait(u8)
   | slow_reports(u8)
+  | restart
 
 type Actions = List<Action> where it.size <= 30
 
@@ -64,6 +65,40 @@ fn Session.wait_and_poll(edit self, time: Duration) {
   }
 
   expect @observe().is_empty()
+}
+
+fn read_reports(edit chip: SimulatedChip) -> List<Report> {
+  var reports = List<Report>()
+  with Chip = edit chip {
+    while Chip.next_report() is some(report) { reports.push(report) }
+  }
+
+  reports
+}
+
+fn is_acknowledgment_on_its_way(take chip: SimulatedChip) -> Bool {
+  _ = read_reports(edit chip)
+  with Simulation = edit chip { Simulation.advance(1m) }
+  read_reports(edit chip).has(:flushed)
+}
+
+// A new driver takes the old one's place as soon as that's promised to work, whatever is sounding
+// or unread, and with any markers still on their way.
+fn Session.restart(edit self) {
+  while is_acknowledgment_on_its_way(@chip) { @wait(4ms) }
+  @driver = Driver()
+  @listener.restart()
+}
+
+// Notes that the next call has to stop any earlier driver's speech, and returns the time that it's
+// allowed for that: enough to read the reports that are waiting, and to flush once.
+fn Session.expect_takeover(edit self) -> ignorable Duration {
+  if @listener.taken_over_at is not none { return 0ms }
+  var chip = copy @chip
+  _ = read_reports(edit chip)
+  deadline = chip.now + @call_time
+  @listener.taken_over_at = deadline
+  deadline - @chip.now
 }
 
 fn take_codes(edit codes: List<Sound>, count: Size) -> List<Sound> {
@@ -105,7 +140,13 @@ fn Session.say_in(edit self, take codes: List<Sound>, priority: Priority, parts:
     and not @listener.is_holding(priority)
     and words.first() is some(first)
     and first.sounds.size <= queue_size - 2
-  starts_by = if starts_now { some(@chip.now + fade_time + @call_time * 5) } else { none }
+  takeover = if words.is_empty() { 0ms } else { @expect_takeover() }
+  starts_by = if starts_now {
+    some(@chip.now + takeover + fade_time + @call_time * 5)
+  } else {
+    none
+  }
+
   used = Set.of(words.flat_map(word => word.sounds))
   lead_in = message.lead_in
   id = with Chip = edit @chip { @driver.say(message, priority) }
@@ -136,6 +177,7 @@ fn Session.long_count(self) -> Size {
 }
 
 fn Session.silence(edit self) {
+  @expect_takeover()
   ids = @listener.unended().map(request => request.id)
   for id in ids { @listener.cancel(id, @chip.now + @call_time) }
   with Chip = edit @chip { @driver.silence() }
@@ -144,6 +186,7 @@ fn Session.silence(edit self) {
 }
 
 fn Session.pause(edit self) {
+  @expect_takeover()
   if @listener.paused_at is none { @listener.paused_at = @chip.now + @call_time }
   with Chip = edit @chip { @driver.pause() }
   expect @observe().is_empty()
@@ -190,6 +233,7 @@ fn Session.act(edit self, action: Action) {
     :stall(time) => @wait_and_poll(4ms * Int(time))
     :wait(time) => @wait(4ms * Int(time))
     :slow_reports(time) => @chip.report_delay = @listener.least_delay + 4ms * Int(time)
+    :restart => @restart()
   }
 
   expect @driver.is_idle() == @listener.unended().is_empty()
@@ -232,7 +276,7 @@ fn random_part(edit rng: random.Rng) -> Part {
 }
 
 fn random_action(edit rng: random.Rng) -> Action {
-  match rng.below(27) {
+  match rng.below(28) {
     0..=4 =>
       :say(Priority.all[rng.below(3)], List.filled_by(rng.below(11), _ => random_part(edit rng)))
     5 => :silence
@@ -244,6 +288,7 @@ fn random_action(edit rng: random.Rng) -> Action {
     14 | 15 => :go_on
     16..=18 => :move_by(u8(rng.below(256)), rng.between(-2, 2))
     19 | 20 => :move_to(u8(rng.below(256)), u16(rng.below(1000)))
+    21 => :restart
     else => :poll(u8(rng.below(100)))
   }
 }
@@ -256,14 +301,14 @@ test "a long session of constant interruptions keeps the rules" {
   session.finish()
 }
 
-// Acts at random, but never cancels or moves a long message, and has at most one other waiting.
+// Acts at random, but never drops or moves a long message, and has at most one other waiting.
 fn Session.disturb(edit self, edit rng: random.Rng) {
   long = @long_count()
   has_other = @listener.requests.count(request => request.ended_at is none) > long
   match random_action(edit rng) {
     :say(priority, parts) => if not has_other { @act(:say(priority, parts)) }
     :silence | :cancel(_) => if has_other { @act(:cancel(u8(long))) }
-    :move_by(_, _) | :move_to(_, _) => {}
+    :move_by(_, _) | :move_to(_, _) | :restart => {}
     action => @act(action)
   }
 }
@@ -294,6 +339,23 @@ test "long messages keep the rules while they're skimmed" {
   }
 
   session.silence()
+  session.finish()
+}
+
+// Other sessions seldom restart while the chip is busy, or twice in a row.
+test "each new driver takes the chip over, whatever the last one left" (seed: u64) {
+  var rng = random.new(seed), session = Session(1ms * rng.below(300), 1us * rng.below(500))
+  for _ in 0..12 {
+    for _ in 0..rng.below(4) { session.act(random_action(edit rng)) }
+    if rng.chance(0.8) {
+      session.say(:normal, List.filled_by(12, _ => random_part(edit rng)))
+    }
+
+    session.act(:poll(u8(rng.below(150))))
+    if rng.chance(0.5) { session.act(random_action(edit rng)) }
+    session.restart()
+  }
+
   session.finish()
 }
 
