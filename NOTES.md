@@ -16,12 +16,14 @@
 9. While paused I hear only urgent speech, and nothing is lost.
 10. However often I'm interrupted, the lead-ins never carry me further and further back.
 11. A message with no lead-in repeats no confirmed word unless I move it.
+12. After a restart, I hear each word in its own voice, and I'm never told that it was spoken on the strength of an earlier driver's marker. That isn't promised if one of its acknowledgments is still on its way.
 
 ## Other rules
 ### The chip
 - The chip acknowledges each flush on the same line as its markers. That line may be slow, but never loses, repeats or reorders a report.
-- A chip has one driver for as long as it's on.
-- A report that isn't due makes `poll` fail with `UnexpectedReport`, and is dropped. That poll still refills the queue, and leaves any later reports for the next.
+- A chip has one driver at a time. A new one takes it over with one flush, at its first `pause`, `silence` or `say` of any words, and until then the earlier one's speech runs on. It can't tell a chip that has just been powered on, so it flushes that too.
+- It reads the reports that are waiting ahead of that flush, even on a keypress, since its own acknowledgment would look like the earlier driver's. Those are dropped, and so is each marker until the flush is acknowledged.
+- Any other report that isn't due makes `poll` fail with `UnexpectedReport`, and is dropped. That poll still refills the queue, and leaves any later reports for the next.
 
 ### Speaking
 - A word with no sounds is refused with `EmptyWord`. A message with no words finishes at once, even during a pause, and interrupts nothing.

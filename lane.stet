@@ -17,6 +17,7 @@ internal fn write_jobs(
   proved require is_written_in_order(jobs.items()) and agrees_with(jobs.items(), events.accounts)
   proved require has_rising_ids(jobs.items())
     and wait_for(jobs.items(), writer.markers.awaited.items())
+  proved require writer.markers.has_taken_over()
   claim is_written_in_order(jobs.items()) and carry_on(jobs.items(), (old jobs).items())
   claim agrees_with(jobs.items(), events.accounts) and writer.has_same_eras(old writer)
   claim only_shifts(events.accounts, old events.accounts, (old jobs).items())

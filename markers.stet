@@ -4,6 +4,9 @@
 // way may then have the same tag as a new marker. What tells them apart is their era, which is the
 // number of flushes before them: the chip's reports come in order, so a marker's report is from the
 // era that the last `:flushed` began.
+//
+// Era 0 belongs to whichever driver had the chip before. This one writes nothing in it, and drops
+// its reports.
 
 import ./chip { Report, Tag, marker_count }
 import ./message { MessageId }
@@ -54,9 +57,13 @@ spec fn is_oldest_first(marks: [Mark]) -> Bool {
 
 internal fn Markers.new() -> Markers { Markers {} }
 
+// Whether the chip has been flushed, so that it holds nothing of an earlier driver's.
+internal fn Markers.has_taken_over(self) -> Bool { @era > 0 }
+
 // Returns the tag to write. Markers come back in order, so going round the tags finds a free one.
 internal fn Markers.place(edit self, message: MessageId, words: Size) -> Tag {
   require @free > 0
+  proved require @has_taken_over()
   claim @awaited.items()
     == (old @awaited).items() + [Mark { era: @era, tag: result, message, words }]
   claim @era == old @era and @reported_era == old @reported_era
@@ -82,17 +89,22 @@ internal fn Markers.note_flush(edit self) {
 // Whether no more markers can arrive from that era.
 internal fn Markers.is_settled(self, era: Era) -> Bool { era < @reported_era }
 
-// Returns what a reported marker stands for.
-internal fn Markers.receive_marker(edit self, tag: Tag) -> Mark fails UnexpectedReport {
+// Returns what a reported marker stands for, or none if it's an earlier driver's.
+internal fn Markers.receive_marker(edit self, tag: Tag) -> Mark? fails UnexpectedReport {
   // A report that arrives ahead of a flush's acknowledgment is never taken for a marker that was
   // written after that flush.
-  claim if succeeds { result.era == old @reported_era }
+  claim if succeeds and result is some(mark) { mark.era == old @reported_era }
   claim @era == old @era and @reported_era == old @reported_era
-  claim succeeds
+  claim (succeeds and result is none) == (old @reported_era == 0)
+  claim (succeeds and result is not none)
     == ((old @awaited).first() is some(due) and due.era == old @reported_era and due.tag == tag)
-  claim if succeeds { (old @awaited).items() == [result] + @awaited.items() }
-  claim if fails { identical(self, old self) }
+  claim if succeeds and result is some(mark) {
+    (old @awaited).items() == [mark] + @awaited.items()
+  } else {
+    identical(self, old self)
+  }
 
+  if @reported_era == 0 { return none }
   if not (@awaited.first() is some(due) and due.era == @reported_era and due.tag == tag) {
     fail UnexpectedReport { report: :marker(tag) }
   }
@@ -103,14 +115,21 @@ internal fn Markers.receive_marker(edit self, tag: Tag) -> Mark fails Unexpected
 }
 
 // Forgets the markers that the flush threw away, which are those of its era that never arrived.
+// An acknowledgment that's read before the first flush is an earlier driver's, and changes nothing.
 internal fn Markers.receive_flushed(edit self) fails UnexpectedReport {
-  claim fails == (old @reported_era == old @era)
-  claim if succeeds { @reported_era == old @reported_era + 1 } else { identical(self, old self) }
+  claim fails == (0 < old @reported_era == old @era)
+  claim if old @reported_era < old @era {
+    @reported_era == old @reported_era + 1
+  } else {
+    identical(self, old self)
+  }
+
   claim @era == old @era
 
   // It forgets no marker that was written after the flush.
   claim lacks_only(@awaited.items(), (old @awaited).items(), old @reported_era)
 
+  if not @has_taken_over() { return }
   if @reported_era == @era { fail UnexpectedReport { report: :flushed } }
   while @awaited.first()?.era == @reported_era { @awaited.pop_front() }
 

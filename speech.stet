@@ -24,7 +24,7 @@ claim never uses Job.advance except [Writer.write]
 claim never uses Job.finish_writing except [Writer.write]
 claim never uses Job.resume except [write_jobs]
 claim never uses Chip.flush except [Writer.flush]
-claim never uses Writer.flush except [Driver.interrupt, Driver.silence]
+claim never uses Writer.flush except [Driver.interrupt, Driver.make_way_for, Driver.silence]
 claim never uses Job.interrupt except [Driver.interrupt]
 
 // Only `move` asks for a move, and only `make_moves` carries one out.
@@ -33,8 +33,9 @@ claim never uses Job.take_moves except [report_moves]
 claim never uses Job.make_move except [report_moves]
 claim never uses report_moves except [Driver.make_moves]
 
-// Only `poll` takes in reports, and only the caller takes out events.
-claim never uses Chip.next_report except [Driver.poll]
+// Only `poll` takes in reports, though the first flush drops those that are waiting. Only the
+// caller takes out events.
+claim never uses Chip.next_report except [Driver.poll, Writer.flush]
 claim never uses Markers.receive_marker except [Driver.poll]
 claim never uses Markers.receive_flushed except [Driver.poll]
 claim never uses Markers.note_flush except [Writer.flush]
@@ -52,7 +53,9 @@ pub type UnexpectedReport = markers.UnexpectedReport
 // priority are spoken in the order that they were given.
 pub type Priority = low | normal | urgent
 
-// A chip needs one driver, which has to be the only one to use it from the time it's powered on.
+// A chip has one driver at a time. A new one takes it over with a flush, when it's first given
+// words to say, paused or silenced, and drops the earlier one's reports. That isn't promised if the
+// acknowledgment of one of the earlier driver's flushes is still on its way.
 pub unique type Driver {
   // One lane for each priority. Only the highest that has jobs is written to the chip, so an urgent
   // message never has to be flushed to get rid of what's behind it.
@@ -75,6 +78,8 @@ pub unique type Driver {
   claim every pub method except [poll] {
     @writer.markers.reported_era == old @writer.markers.reported_era
   }
+  // It has no message and no pause while an earlier driver's speech may be in the chip.
+  claim @has_taken_over() or (not @is_paused and every lane in @lanes { lane.is_empty() })
   // Nothing is in the chip while a more urgent message waits, or before an older one that's as
   // urgent has been written in full.
   claim every higher in 0..3 {
@@ -97,7 +102,7 @@ pub unique type Driver {
   claim every pub method {
     before Events.push(_, event) {
       if event is :spoken(id, word) {
-        last Markers.receive_marker returned mark and mark.message == id and word < mark.words
+        last Markers.receive_marker returned some(mark) and mark.message == id and word < mark.words
       }
     }
   }
@@ -120,11 +125,11 @@ pub fn Driver.say(
     @lanes[Int(priority)].last() is some(job) and job.id == result and identical(job.message, words)
   }
 
-  // It stops the voice just when less urgent speech is in the way.
-  claim (Chip.flush called) == (words.words.size > 0 and (old self).has_in_chip_below(priority))
+  // It stops the voice just when less urgent speech is in the way, or an earlier driver's may be.
+  claim Chip.flush.calls.size == Int(words.words.size > 0 and (old self).must_flush_for(priority))
 
   is_empty = words.word_count() == 0
-  if not is_empty { @interrupt_below(priority) }
+  if not is_empty { @make_way_for(priority) }
 
   id = MessageId(@next_id)
   @next_id += 1
@@ -142,7 +147,8 @@ pub fn Driver.say(
 // Stops the voice, cancels every message and ends a pause. Call it on a keypress.
 pub fn Driver.silence(edit self) uses Chip {
   claim Chip.flush.calls.size == 1
-  claim never uses Chip except [Chip.flush]
+  claim never uses Chip except [Chip.flush, Chip.next_report]
+  claim if (old self).has_taken_over() { Chip.next_report never called }
   claim never uses Job.confirm
   claim every lane in @lanes { lane.is_empty() }
   claim not @is_paused
@@ -204,13 +210,14 @@ pub fn Driver.move(edit self, id: MessageId, move: Move) -> ignorable Bool uses 
 // Interrupts low and normal speech, and holds it, along with any that's said later.
 pub fn Driver.pause(edit self) uses Chip {
   claim @is_paused and @has_same_jobs(old self)
-  claim never uses Chip except [Chip.flush]
+  claim never uses Chip except [Chip.flush, Chip.next_report]
+  claim if (old self).has_taken_over() { Chip.next_report never called }
   claim if old @is_paused { identical(self, old self) }
 
-  // It stops the voice just when that isn't urgent.
-  claim (Chip.flush called) == (old self).has_in_chip_below(:urgent)
+  // It stops the voice just when that isn't urgent, or may be an earlier driver's.
+  claim Chip.flush.calls.size == Int((old self).must_flush_for(:urgent))
 
-  @interrupt_below(:urgent)
+  @make_way_for(:urgent)
   @is_paused = true
 }
 
@@ -244,14 +251,17 @@ pub fn Driver.poll(edit self) fails UnexpectedReport uses Chip {
     last Chip.next_report returned some(:marker(reported)) and reported == tag
   }
 
-  claim after Markers.receive_marker returned mark { Driver.confirm(_, mark) called }
+  claim after Markers.receive_marker returned some(mark) { Driver.confirm(_, mark) called }
   claim before Markers.receive_flushed(_) { last Chip.next_report returned some(:flushed) }
   claim before Chip.next_report { reports_received() == Chip.next_report.calls.size }
   claim reports_received() == Chip.next_report.calls.size - Int(succeeds)
-  claim if succeeds {
+  claim if succeeds and (old self).has_taken_over() {
     @writer.markers.reported_era
       == old @writer.markers.reported_era + Markers.receive_flushed.calls.size
   }
+
+  // Before the chip is taken over, every report is an earlier driver's, and is dropped.
+  claim if not (old self).has_taken_over() { succeeds and Driver.confirm never called }
 
   while Chip.next_report() is some(report) {
     invariant reports_received() == Chip.next_report.calls.size
@@ -279,6 +289,8 @@ pub fn Driver.is_idle(self) -> Bool {
 
   @top_lane() is none
 }
+
+fn Driver.has_taken_over(self) -> Bool { @writer.markers.has_taken_over() }
 
 fn Driver.top_lane(self) -> Size? { @lanes.find_last_where(lane => not lane.is_empty()) }
 
@@ -316,16 +328,19 @@ fn Driver.cancel_all(edit self) {
   }
 }
 
-// Flushes the chip if what's in it is less urgent than this.
-fn Driver.interrupt_below(edit self, priority: Priority) {
-  claim Chip.flush.calls.size == Int((old self).has_in_chip_below(priority))
-  claim @has_same_jobs(old self) and not @has_in_chip_below(priority)
+// Flushes the chip if what's in it is less urgent than this, or may be an earlier driver's.
+fn Driver.make_way_for(edit self, priority: Priority) {
+  claim Chip.flush.calls.size == Int((old self).must_flush_for(priority))
+  claim @has_same_jobs(old self) and not @has_in_chip_below(priority) and @has_taken_over()
+  claim if (old self).has_taken_over() { Chip.next_report never called }
   claim @writer.markers.era == old @writer.markers.era + Chip.flush.calls.size
   claim @writer.markers.reported_era == old @writer.markers.reported_era
   claim if Chip.flush never called { identical(self, old self) }
   claim before Events.push(_, event) { event is :interrupted(_) }
 
-  if @top_lane() is some(top) and top < Int(priority) and @lanes[top][0].is_in_chip() {
+  if not @has_taken_over() {
+    @writer.flush()
+  } else if @top_lane() is some(top) and top < Int(priority) and @lanes[top][0].is_in_chip() {
     @interrupt(top)
   }
 }
@@ -357,7 +372,7 @@ fn Driver.interrupt(edit self, lane: Size, canceled: MessageId? = none) {
 
 fn Driver.receive(edit self, report: Report) {
   match report {
-    :marker(tag) => @confirm(@writer.markers.receive_marker(tag))
+    :marker(tag) => if @writer.markers.receive_marker(tag) is some(mark) { @confirm(mark) }
     :flushed => {
       @writer.markers.receive_flushed()
       @make_waiting_moves()
@@ -459,6 +474,10 @@ spec fn Driver.carries_on(self, earlier: Driver) -> Bool {
 
 spec fn Driver.has_in_chip_below(self, priority: Priority) -> Bool {
   any lane in 0..Int(priority) { not is_outside_chip(@lanes[lane].items()) }
+}
+
+spec fn Driver.must_flush_for(self, priority: Priority) -> Bool {
+  not @has_taken_over() or @has_in_chip_below(priority)
 }
 
 spec fn Driver.has_in_chip(self, id: MessageId) -> Bool {

@@ -26,6 +26,9 @@ fn run_for(edit driver: Driver, time: Duration) {
   }
 }
 
+// Leaves out the first, which took the chip over.
+fn flush_count() -> Int { Chip.flush.calls.size - 1 }
+
 fn events_of(edit driver: Driver) -> List<Event> {
   var events = List<Event>()
   while driver.next_event() is some(event) { events.push(event) }
@@ -148,6 +151,9 @@ test "an empty message finishes at once" {
 test "a stray report is a failure, and advances nothing" {
   var driver = Driver()
   id = driver.say(message_of("tea"))
+
+  // Until the first flush is acknowledged, it could be an earlier driver's.
+  run_for(edit driver, 5ms)
   Chip.next_report.answer_next(each(:marker(2), :flushed))
   expect driver.poll() fails UnexpectedReport { .. }
   expect driver.next_event() is none
@@ -159,6 +165,7 @@ test "a burst of stray reports doesn't break a word" {
   word = "x".repeat(40)
   var driver = Driver()
   driver.say(message_of(word, Voice { speed: 15 }))
+  run_for(edit driver, 5ms)
   for _ in 0..20 {
     Simulation.advance(25ms)
     Chip.next_report.answer_next(:flushed)
@@ -394,7 +401,7 @@ test "a pause doesn't cut an announcement, and holds what that interrupted" {
   run_for(edit driver, 90ms)
   driver.pause()
   run_for(edit driver, 1s)
-  expect spelled(Simulation.take_heard()) == "/STOP" and Chip.flush.calls.size == 1
+  expect spelled(Simulation.take_heard()) == "/STOP" and flush_count() == 1
   driver.go_on()
   run_for(edit driver, 1s)
   expect spelled(Simulation.take_heard()) == "tea"
@@ -410,7 +417,7 @@ test "pausing twice, or going on when not paused, does nothing" {
   run_for(edit driver, 1s)
   driver.go_on()
   run_for(edit driver, 1s)
-  expect spelled(Simulation.take_heard()) == "/tea" and Chip.flush.calls.size == 1
+  expect spelled(Simulation.take_heard()) == "/tea" and flush_count() == 1
   expect events_of(edit driver)
     == [:interrupted(id), :resumed(id, 0), :spoken(id, 0), :finished(id)]
 }
@@ -484,7 +491,7 @@ test "quick moves apply in order" {
   Chip.report_delay = 200ms
   var driver = Driver()
   id = skim_quickly(edit driver, [each(:by_sections(1), :to_word(2)), :by_sections(1)])
-  expect spelled(Simulation.take_heard()) == "GR/WITHnuts" and Chip.flush.calls.size == 1
+  expect spelled(Simulation.take_heard()) == "GR/WITHnuts" and flush_count() == 1
   expect events_of(edit driver)
     == [Event.interrupted(id), :moved(id, 2), :moved(id, 5), :resumed(id, 5)] + spoken_to_end(id, 5)
 }
@@ -504,7 +511,7 @@ test "a move to a word starts its price, and one to no word or an ended message 
   id = say_product(edit driver)
   run_for(edit driver, 550ms)
   _ = events_of(edit driver)
-  expect not driver.move(id, :to_word(each(7, -1))) and Chip.flush.calls.is_empty()
+  expect not driver.move(id, :to_word(each(7, -1))) and flush_count() == 0
   run_for(edit driver, 10ms)
   expect driver.move(id, :to_word(4))
   run_for(edit driver, 1s)
@@ -513,7 +520,7 @@ test "a move to a word starts its price, and one to no word or an ended message 
     == [Event.interrupted(id), :moved(id, 3), :resumed(id, 3)] + spoken_to_end(id, 3)
 
   expect not driver.move(id, each(:to_word(0), :by_sections(0)))
-  expect driver.next_event() is none and Chip.flush.calls.size == 1
+  expect driver.next_event() is none and flush_count() == 1
 }
 
 test "moving an interrupted message doesn't disturb the announcement" {
@@ -527,7 +534,7 @@ test "moving an interrupted message doesn't disturb the announcement" {
   run_for(edit driver, 2s)
   heard = Simulation.take_heard()
   expect spelled(heard) == "GRENTEASon/SHOPWILLSOONSHUTWITHnuts" and has_no_gap(heard[..27])
-  expect Chip.flush.calls.size == 1
+  expect flush_count() == 1
 }
 
 test "a move is reported during a pause, and silence cancels from there" {
@@ -828,6 +835,52 @@ test "a new driver doesn't speak in an earlier one's voice" {
   expect heard[0].start == 500ms and heard[3].end == 740ms
 }
 
+test "a new driver's first keypress or pause stops what an earlier one left" {
+  Chip.report_delay = each(0ms, 5ms, 200ms)
+  var earlier = Driver(), driver = Driver()
+  earlier.say(tins(0))
+  Simulation.advance(250ms)
+  if each(false, true) { driver.silence() } else { driver.pause() }
+  Simulation.advance(fade_time)
+  expect Chip.is_silent() and spelled(Simulation.take_heard()) == "orgaGRENte/"
+
+  alert = announce(edit driver)
+  run_for(edit driver, 1s)
+  expect spelled(Simulation.take_heard()) == "SHUT" and Chip.flush.calls.size == 2
+  expect events_of(edit driver) == spoken_to_end(alert, 0, 1)
+}
+
+test "a new driver that only polls drops what arrives, even an acknowledgment" {
+  Chip.report_delay = 200ms
+  var earlier = Driver(), driver = Driver()
+  earlier.say(tins(0))
+  run_for(edit earlier, 150ms)
+  earlier.silence()
+  run_for(edit driver, 200ms)
+
+  alert = announce(edit driver)
+  run_for(edit driver, 295ms)
+  expect driver.next_event() is none
+  run_for(edit driver, 5ms)
+  expect events_of(edit driver) == spoken_to_end(alert, 0, 1)
+}
+
+test "a new driver is the way back from a lost report" {
+  var earlier = Driver(), driver = Driver()
+  earlier.say(tins(0))
+  lost = each(Report.flushed, Report.marker(0))
+  if lost is :marker(_) { run_for(edit earlier, 5ms) }
+  Simulation.advance(100ms)
+  expect Chip.next_report() == lost
+  Simulation.advance(1s)
+  _ = Simulation.take_heard()
+
+  id = driver.say(tins(0))
+  run_for(edit driver, 1s)
+  expect spelled(Simulation.take_heard()) == "orgaGRENteasINNNsmalTINSmayyCONTnuts"
+  expect events_of(edit driver) == spoken_to_end(id, 0, 9)
+}
+
 // These sizes are past what 16 bits can count.
 const huge = 70_000
 
@@ -918,4 +971,13 @@ test "a huge lead-in repeats a huge message, and a short one a huge price" {
     == spoken_words(id, huge)
       + [Event.interrupted(id), :resumed(id, 0)]
       + spoken_to_end(id, 0, huge + 1)
+}
+
+test "a new driver drops a huge number of unread acknowledgments" {
+  var earlier = Driver(), driver = Driver()
+  for _ in 0..huge { earlier.silence() }
+  Simulation.advance(5ms)
+  id = driver.say(message_of("tea"))
+  run_until_idle(edit driver)
+  expect events_of(edit driver) == spoken_to_end(id, 0, 1)
 }

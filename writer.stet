@@ -9,7 +9,7 @@ import ./message { Message, MessageId, sounds_in }
 // It mirrors the chip, so it's unique: what was written through a copy would be forgotten.
 internal unique type Writer {
   internal markers: Markers = Markers(),
-  // The voice that the chip will have when it reaches the end of its queue.
+  // The voice that the chip will have when it reaches the end of its queue, once it's taken over.
   voice: Voice = Voice {},
 }
 
@@ -24,6 +24,18 @@ internal fn Writer.flush(edit self) {
   claim Chip.flush.calls.size == 1 and @markers.era == old @markers.era + 1
   claim @voice == Voice {}
 
+  // Acknowledgments can't be told apart, so the first flush waits until any that an earlier driver
+  // left unread are out of the way. No other flush waits for anything.
+  claim before Chip.flush {
+    (old @markers).has_taken_over() or last Chip.next_report returned none
+  }
+
+  claim if (old @markers).has_taken_over() { Chip.next_report never called }
+
+  if not @markers.has_taken_over() {
+    while Chip.next_report() is not none {}
+  }
+
   Chip.flush()
   @markers.note_flush()
   @voice = Voice {}
@@ -34,7 +46,7 @@ internal fn Writer.write(edit self, edit job: Job, room: Room) -> Room {
   proved require not job.is_finished()
 
   // Only a flush makes the chip's voice, queue and markers what this takes them to be.
-  proved require @markers.era > 0
+  proved require @markers.has_taken_over()
   claim before Chip.write(_) { Chip.write.calls.size < room }
   claim Chip.write.calls.size == room - result
   claim job.matches(old job) and @has_same_eras(old self)

@@ -70,7 +70,9 @@ fn time_to_flush(stop: Stop) -> Duration {
     pressed
   }
 
-  (chip.flushed_at else panic("the chip wasn't flushed")) - start
+  // The flush that took the chip over doesn't count.
+  if chip.flushed_at is some(flushed) and flushed >= start { return flushed - start }
+  panic("the chip wasn't flushed")
 }
 
 fn main() {
