@@ -496,11 +496,10 @@ test "quick moves apply in order" {
     == [Event.interrupted(id), :moved(id, 2), :moved(id, 5), :resumed(id, 5)] + spoken_to_end(id, 5)
 }
 
-test "a move beyond the last section finishes the message, whatever moves are behind it" {
+test "a move beyond the last section finishes the message" {
   Chip.report_delay = 200ms
-  var driver = Driver(), moves = List.filled(3, Move.by_sections(1))
-  if each(false, true) { moves.push(:by_sections(-1)) }
-  id = skim_quickly(edit driver, moves)
+  var driver = Driver()
+  id = skim_quickly(edit driver, List.filled(3, Move.by_sections(1)))
   expect spelled(Simulation.take_heard()) == "GR/" and driver.is_idle()
   expect events_of(edit driver)
     == [:interrupted(id), :moved(id, 2), :moved(id, 5), :moved(id, 7), :finished(id)]
@@ -553,17 +552,6 @@ test "a move is reported during a pause, and silence cancels from there" {
   driver.say(message_of("milk"))
   run_for(edit driver, 1s)
   expect spelled(Simulation.take_heard()) == "milk"
-}
-
-test "a move is dropped if the message had been heard to its end" {
-  Chip.report_delay = 200ms
-  var driver = Driver()
-  id = driver.say(message_of("TEAS", skimming))
-  run_for(edit driver, 150ms)
-  expect driver.move(id, :by_sections(0))
-  run_for(edit driver, 1s)
-  expect spelled(Simulation.take_heard()) == "TEAS"
-  expect events_of(edit driver) == [:interrupted(id), :spoken(id, 0), :finished(id)]
 }
 
 test "canceling drops a move that hasn't been reported" {
@@ -792,6 +780,96 @@ test "a message gets its lead-in when another is taken out of the chip" {
   expect spelled(Simulation.take_heard()) == "orgaGRENteasINNNsmalTINSmayyCONTnu/mayyCONTnuts"
 }
 
+const tins_sounds = "orgaGRENteasINNNsmalTINSmayyCONTnuts"
+
+// Says the product, and forgets what's heard and reported in that time.
+fn hear_tins_for(edit driver: Driver, time: Duration) -> MessageId {
+  id = driver.say(tins(0))
+  run_for(edit driver, time)
+  _ = (events_of(edit driver), Simulation.take_heard())
+  id
+}
+
+test "a message that had been heard to its end is still moved, counting from its last section" {
+  (move, word) = each<(Move, Size)>((:by_sections(0), 6), (:by_sections(-1), 0), (:to_word(2), 2))
+  Chip.report_delay = 200ms
+  var driver = Driver()
+  id = hear_tins_for(edit driver, 1s)
+  expect driver.move(id, move)
+  run_for(edit driver, 2s)
+  expect spelled(Simulation.take_heard()) == tins_sounds[4 * word..]
+  expect events_of(edit driver)
+    == [Event.interrupted(id), :spoken(id, 8), :moved(id, word), :resumed(id, word)]
+      + spoken_to_end(id, word, 9)
+}
+
+test "a message that had been heard to its end only finishes once it's moved there" {
+  Chip.report_delay = 200ms
+  var driver = Driver()
+  id = hear_tins_for(edit driver, 1s)
+  expect driver.move(id, :by_sections(1))
+  run_for(edit driver, 2s)
+  expect events_of(edit driver) == [:interrupted(id), :spoken(id, 8), :moved(id, 9), :finished(id)]
+  expect Simulation.take_heard().is_empty() and not driver.move(id, :by_sections(-1))
+}
+
+test "a message that's waiting at its end for a move can be canceled" {
+  Chip.report_delay = 200ms
+  var driver = Driver()
+  id = hear_tins_for(edit driver, 1s)
+  expect driver.move(id, :by_sections(0))
+  run_for(edit driver, 150ms)
+  if each(false, true) { driver.cancel(id) } else { driver.silence() }
+  run_for(edit driver, 2s)
+  expect events_of(edit driver) == [:interrupted(id), :spoken(id, 8), :canceled(id, 9)]
+  expect Simulation.take_heard().is_empty()
+}
+
+test "a quick move comes back from beyond the last section, however far that was" {
+  (move, word) = each<(Move, Size)>(
+    (:by_sections(-1), 6),
+    (:by_sections(-2), 0),
+    (:to_word(7), 7),
+    (:by_sections(0), 9),
+    (:by_sections(1), 9),
+  )
+
+  Chip.report_delay = 200ms
+  var driver = Driver()
+  id = hear_tins_for(edit driver, 650ms)
+  expect driver.move(id, :by_sections(each(1, 5, Int.max_value())))
+  run_for(edit driver, 50ms)
+  _ = Simulation.take_heard()
+  expect driver.move(id, move)
+  run_for(edit driver, 2s)
+  expect spelled(Simulation.take_heard()) == tins_sounds[4 * word..]
+  resumed: List<Event> = if word < 9 { [:resumed(id, word)] } else { [] }
+  expect events_of(edit driver)
+    == [Event.interrupted(id)]
+      + spoken_words(id, 6)[3..]
+      + [Event.moved(id, 9), :moved(id, word)]
+      + resumed
+      + spoken_to_end(id, word, 9)
+}
+
+test "a message that was heard after a moved one finishes first, and the moved one is spoken next" {
+  Chip.report_delay = 200ms
+  var driver = Driver()
+  tea = driver.say(message_of("teas", skimming))
+  milk = driver.say(message_of("milk", skimming))
+  eggs = driver.say(message_of("eggs", skimming))
+  run_for(edit driver, 250ms)
+  expect driver.next_event() is none and driver.move(tea, :by_sections(0))
+  run_for(edit driver, 2s)
+  expect spelled(Simulation.take_heard()) == "teasmilkeg/teaseggs"
+  expect events_of(edit driver)
+    == [Event.interrupted(tea), :interrupted(milk), :interrupted(eggs), :spoken(tea, 0)]
+      + spoken_to_end(milk, 0, 1)
+      + [Event.moved(tea, 0), :resumed(tea, 0), :resumed(eggs, 0)]
+      + spoken_to_end(tea, 0, 1)
+      + spoken_to_end(eggs, 0, 1)
+}
+
 test "a new driver drops the reports that an earlier one left unread" {
   Chip.report_delay = 200ms
   var earlier = Driver(), driver = Driver()
@@ -877,7 +955,7 @@ test "a new driver is the way back from a lost report" {
 
   id = driver.say(tins(0))
   run_for(edit driver, 1s)
-  expect spelled(Simulation.take_heard()) == "orgaGRENteasINNNsmalTINSmayyCONTnuts"
+  expect spelled(Simulation.take_heard()) == tins_sounds
   expect events_of(edit driver) == spoken_to_end(id, 0, 9)
 }
 
