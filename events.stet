@@ -21,7 +21,14 @@ pub type Event =
   | canceled(MessageId, Size)
 
 // What the caller has been told about a message, which has this many words and went in this lane.
-internal spec data Account { lane: Int, words: Int, position: Int = 0, has_ended: Bool = false }
+internal spec data Account {
+  lane: Int,
+  words: Int,
+  position: Int = 0,
+  // The number of its moves that have been accepted but not reported.
+  moves: Int = 0,
+  has_ended: Bool = false,
+}
 
 internal unique type Events {
   internal readonly unread: Deque<Event> = Deque(),
@@ -37,18 +44,27 @@ internal fn Events.open(edit self, lane: Size, words: Size) {
   @accounts = proof_only(@accounts + [Account { lane, words }])
 }
 
+// Notes that the caller is owed one more `:moved` for this message.
+internal fn Events.owe_move(edit self, id: MessageId) {
+  proved require @accounts.get(Int(id)) is not none
+
+  spec account = @accounts[Int(id)]
+  @accounts =
+    proof_only(@accounts.with_item_at(Int(id), Account { ..account, moves: account.moves + 1 }))
+}
+
 internal fn Events.push(edit self, event: Event) {
   // Nothing follows a message's end, and its words are reported in order from the latest move or
-  // resumption, which skips none. It's only finished when those have got to its end, and the count
-  // in a cancellation agrees with them.
+  // resumption, which skips none. It's only finished when those have got to its end and each move
+  // has been reported, and the count in a cancellation agrees with them.
   proved require @accounts.get(subject(event)) is some(account)
     and not account.has_ended
     and match event {
       :spoken(_, word) => word == account.position and word < account.words
       :resumed(_, word) => word <= account.position
       :canceled(_, count) => count == account.position
-      :moved(_, word) => word <= account.words and account.position < account.words
-      :finished(_) => account.position == account.words
+      :moved(_, word) => word <= account.words and account.moves > 0
+      :finished(_) => account.position == account.words and account.moves == 0
       :interrupted(_) => true
     }
 
@@ -76,7 +92,8 @@ spec fn subject(event: Event) -> Int {
 spec fn Account.after(self, event: Event) -> Account {
   match event {
     :spoken(_, _) => Account { ..self, position: @position + 1 }
-    :moved(_, word) | :resumed(_, word) => Account { ..self, position: word }
+    :moved(_, word) => Account { ..self, position: word, moves: @moves - 1 }
+    :resumed(_, word) => Account { ..self, position: word }
     :finished(_) | :canceled(_, _) => Account { ..self, has_ended: true }
     :interrupted(_) => self
   }

@@ -162,7 +162,7 @@ internal fn report_moves(edit job: Job, edit events: Events) {
   claim job.moves.is_empty()
   claim if not (old job).moves.is_empty() { job.resume_point() == job.position }
   claim job.position == position_after(job.message, old job.position, old job.moves)
-  claim events.accounts == with_position(old events.accounts, job.id, job.position)
+  claim events.accounts == with_moves(old events.accounts, job.id, job.position, 0)
 
   // Each move that's made is reported, with the word that it led to.
   claim Events.push.calls.size == Job.make_move.calls.size
@@ -174,7 +174,8 @@ internal fn report_moves(edit job: Job, edit events: Events) {
   for at, move in job.take_moves() {
     invariant job.is_finished() or Events.push.calls.size == at
     invariant job.position == position_after(job.message, old job.position, (old job.moves)[..at])
-    invariant events.accounts == with_position(old events.accounts, job.id, job.position)
+    invariant events.accounts
+      == with_moves(old events.accounts, job.id, job.position, (old job.moves).size - at)
 
     if job.is_finished() { continue }
     job.make_move(move)
@@ -260,6 +261,7 @@ internal spec fn agrees_with(jobs: [Job], accounts: [Account]) -> Bool {
       and not account.has_ended
       and account.words == job.message.words.size
       and account.position == job.position
+      and account.moves == job.moves.size
       and account.position < account.words
   }
 }
@@ -278,4 +280,9 @@ spec fn position_after(message: Message, start: Size, moves: [Move]) -> Size {
 spec fn with_position(accounts: [Account], id: MessageId, position: Int) -> [Account] {
   account = accounts.get(Int(id)) else return accounts
   accounts.with_item_at(Int(id), Account { ..account, position })
+}
+
+spec fn with_moves(accounts: [Account], id: MessageId, position: Int, moves: Int) -> [Account] {
+  account = accounts.get(Int(id)) else return accounts
+  accounts.with_item_at(Int(id), Account { ..account, position, moves })
 }

@@ -29,6 +29,7 @@ claim never uses Job.interrupt except [Driver.interrupt]
 
 // Only `move` asks for a move, and only `make_moves` carries one out.
 claim never uses Job.add_move except [Driver.move]
+claim never uses Events.owe_move except [Driver.move]
 claim never uses Job.take_moves except [report_moves]
 claim never uses Job.make_move except [report_moves]
 claim never uses report_moves except [Driver.make_moves]
@@ -194,6 +195,10 @@ pub fn Driver.move(edit self, id: MessageId, move: Move) -> ignorable Bool uses 
   claim if not result { identical(self, old self) and Chip.write never called }
   claim Job.add_move.calls.size == Int(result)
   claim before Job.add_move(job, added) { job.id == id and added == move }
+
+  // Each move that's accepted is owed to the caller, and no message finishes while it owes one.
+  claim Events.owe_move.calls.size == Int(result)
+  claim before Events.owe_move(_, owed) { owed == id }
 
   // It stops the voice just when that message is in the chip.
   claim (Chip.flush called) == (result and (old self).has_in_chip(id))
@@ -411,9 +416,10 @@ fn Driver.add_move(edit self, lane: Size, at: Size, move: Move) {
     and job.message.allows(move)
     and not job.is_in_chip()
   claim @lanes[lane].size == (old @lanes)[lane].size
-  claim identical(self, Driver { ..old self, lanes: @lanes })
+  claim identical(self, Driver { ..old self, lanes: @lanes, events: @events })
 
   @lanes[lane][at].add_move(move)
+  @events.owe_move(@lanes[lane][at].id)
 }
 
 // Makes a job's moves if it's settled, and returns whether they finished it.

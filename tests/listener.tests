@@ -19,13 +19,14 @@ pub data Request {
   words: List<Word>,
   lead_in: LeadIn,
   codes: Set<Sound>,
-  said_at: Duration,
+  // When it was said, or last moved after it had been heard to its end.
+  due_at: Duration,
   // When its first sound has to begin, if nothing is in its way.
   starts_by: Duration? = none,
   // When each word was heard to its end. A move or a resumption forgets those from its word on, and
   // those that a move skipped only fill their places.
   heard_at: List<Duration> = [],
-  // The section that was last heard, or moved to.
+  // The section that was last heard, or moved to. Beyond the last, it's the number of sections.
   section: Size = 0,
   // The moves that haven't been reported, each with when the chip should have known of it.
   moves: List<(Move, Duration)> = [],
@@ -88,10 +89,15 @@ pub fn Listener.move(edit self, id: MessageId, move: Move, deadline: Duration) -
   true
 }
 
+// A message that was heard to its end is still in its last section.
+fn Request.reported_section(self) -> Size {
+  if @words.get(@reported) is some(word) { word.section } else { @section }
+}
+
 fn Request.destination(self, move: Move) -> Size {
   match move {
     :by_sections(count) => {
-      section = @words[@reported].section + count
+      section = @reported_section() + count
       @words.count(word => word.section < section)
     }
     :to_word(word) => {
@@ -182,7 +188,7 @@ fn Word.is_heard_as(self, sound: Size, heard: Heard, follows_on: Bool) -> Bool {
 fn Listener.expect_turn(self, request: Request, start: Duration) {
   for other in @requests {
     is_ahead = (Int(other.priority), request.id) > (Int(request.priority), other.id)
-    is_live = other.said_at < start and not (other.ended_at is some(end) and end <= start)
+    is_live = other.due_at < start and not (other.ended_at is some(end) and end <= start)
     if is_ahead and is_live { expect other.heard_at.size == other.words.size }
   }
 }
@@ -217,18 +223,20 @@ pub fn Listener.read(edit self, event: Event, now: Duration) -> MessageId? {
     }
     :moved(_, word) => {
       // The reports have caught up with the section that was heard.
-      expect request.words[request.reported].section >= request.section
+      expect request.reported_section() >= request.section
       (move, _) = request.moves.remove(0)
       expect word == request.destination(move)
       request.reported = word
       request.started_from = word
       request.repeats_until = word
       request.last_lead_in = 0
+      if request.heard_at.size == request.words.size { request.due_at = now }
       request.heard_at = List.filled(word, now)
-      if request.words.get(word) is some(target) { request.section = target.section }
+      last = request.words[request.words.size - 1]
+      request.section = request.words.get(word)?.section else (last.section + 1)
     }
     :finished(_) => {
-      expect request.reported == request.words.size
+      expect request.reported == request.words.size and request.moves.is_empty()
       request.ended_at = now
     }
     :canceled(_, count) => {

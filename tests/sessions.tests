@@ -156,7 +156,7 @@ fn Session.say_in(edit self, take codes: List<Sound>, priority: Priority, parts:
     words,
     lead_in,
     codes: used,
-    said_at: @chip.now,
+    due_at: @chip.now,
     starts_by,
   })
 
@@ -374,6 +374,29 @@ test "lead-ins keep the rules while a message is interrupted again and again" (s
     }
 
     session.go_on()
+  }
+
+  session.finish()
+}
+
+// Other sessions seldom move several short messages while their last reports are on their way.
+test "every accepted move is made, however much had been heard" (seed: u64) {
+  var rng = random.new(seed), session = Session(1ms * rng.below(600), 1us * rng.below(500))
+  for _ in 0..10 {
+    while session.listener.unended().size < 3 {
+      session.say(:normal, List.filled_by(rng.between(1, 4), _ => random_part(edit rng)))
+    }
+
+    session.act(:poll(u8(rng.below(200))))
+    for _ in 0..rng.between(1, 6) {
+      match rng.below(6) {
+        0 => session.act(random_action(edit rng))
+        1 => session.act(:move_to(u8(rng.below(256)), u16(rng.below(1000))))
+        else => session.act(:move_by(u8(rng.below(256)), rng.between(-3, 3)))
+      }
+
+      session.wait_and_poll(1ms * rng.below(50))
+    }
   }
 
   session.finish()
