@@ -17,6 +17,7 @@
 10. However often I'm interrupted, the lead-ins never carry me further and further back.
 11. A message with no lead-in repeats no confirmed word unless I move it.
 12. After a restart, I hear each word in its own voice, and I'm never told that it was spoken on the strength of an earlier driver's marker. That isn't promised if one of its acknowledgments is still on its way.
+13. A move that's accepted is made, unless I cancel the message.
 
 ## Other rules
 ### The chip
@@ -41,11 +42,13 @@
 
 ### Sections and moves
 - A section can begin before any word or price. One that gets no words doesn't count, so a plain message is one section.
-- A move by sections leads to a section's start. Before the first means the first, and beyond the last finishes the message. A move to a word inside a price leads to the price's first word.
+- A move by sections leads to a section's start. Before the first means the first, and beyond the last means the message's end. A move to a word inside a price leads to the price's first word.
 - A move is refused, and changes nothing, if the message has ended or has no such word.
 - Sections count from the one that was sounding at the call, however late the reports are. If the message wasn't sounding, they count from where it would have started or resumed. While it waits for a marker at a section's end, that's still the section just heard.
-- Quick moves apply in order, each from where the last one led. One that goes beyond the last section finishes the message, and any behind it are dropped with no event, though they were accepted.
-- If late reports show that the message had been heard to its end, it finishes and its moves are dropped.
+- Quick moves apply in order, each from where the last one led. A message doesn't finish while it has a move to make, and does if its last move leaves it at its end.
+- After a move beyond the last section, however far, a further move by -1 leads to the last section, by -2 to the one before, and so on. One by 0 or more stays at the end. That's only until the first is reported, since the message has ended by then if no move was behind it.
+- If late reports show that a moved message had been heard to its end, those words are reported, and sections count from its last one.
+- A later message that late reports show to have been heard is reported as usual, and may finish first. The moved one is spoken ahead of whatever is left.
 - Moving a message that's in the chip stops the voice, and interrupts whatever is in there. Moving any other disturbs no speech. A moved message keeps its priority and its turn.
 - A move is reported with the word that it led to, or the number of words if it went beyond the last section. That comes after the words confirmed from before it, and words are then reported in order from there.
 - If the message has just been taken out of the chip, its move is reported when that flush is acknowledged, so the voice goes on after one report's delay. Any other move is reported at once. A message that's moved before it has started gets no interrupted or resumed event.
@@ -60,4 +63,4 @@
 - Whatever interrupted a message, it resumes that many words before its first unconfirmed word, once the late reports are in. It never goes back beyond the start of that word's section.
 - If it's interrupted again before the chip has confirmed anything beyond the words that it's repeating, it starts from the same word as last time.
 - The resumed event gives the word that it really starts from, and words are reported in order from there, so the repeated ones are reported again. A lead-in has no moved event.
-- If late reports show that the message had been heard to its end, it finishes, and nothing is repeated.
+- If late reports show that the message had been heard to its end, it finishes with no lead-in, unless it has a move to make.

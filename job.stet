@@ -24,7 +24,7 @@ internal unique type Job {
   internal readonly moves: List<Move> = [],
 }
   claim @message.can_start_at(@position)
-  claim if @furthest is some(word) { @position <= word <= @message.words.size }
+  claim if @furthest is some(word) { 0 < word and @position <= word <= @message.words.size }
   // Resuming skips nothing, stays in its section, and only goes back if there's a lead-in.
   claim @resume_point() <= @position
   claim every start in @message.breaks { not (@resume_point() < start <= @position) }
@@ -37,10 +37,14 @@ internal unique type Job {
   claim every move in @moves { @message.allows(move) }
   // Once a move has been accepted, none of the message is in the chip until it has been made.
   claim @moves.is_empty() or not @is_in_chip()
+  // It only waits at its end with a move if it was heard to there.
+  claim @moves.is_empty() or @position < @message.words.size or @furthest == @position
 
 internal fn Job.new(id: MessageId, take message: Message) -> Job { Job { id, message } }
 
-internal fn Job.is_finished(self) -> Bool { @position == @message.words.size }
+internal fn Job.is_at_end(self) -> Bool { @position == @message.words.size }
+
+internal fn Job.is_finished(self) -> Bool { @is_at_end() and @moves.is_empty() }
 
 internal fn Job.is_in_chip(self) -> Bool {
   claim result == not (@stage is :waiting | :interrupted(_))
@@ -62,6 +66,15 @@ internal fn Job.is_settled(self, markers: Markers) -> Bool {
 // up, and there's none just after a move, so that the place that was asked for is heard first.
 internal fn Job.resume_point(self) -> Size {
   if @furthest is some(word) { @message.lead_in_to(word) } else { @position }
+}
+
+// Returns the word that the next move counts from. That's its last if it was heard to its end,
+// though not if a move took it there.
+internal fn Job.move_origin(self) -> Size {
+  claim if not @moves.is_empty() { result == min(@position, @message.words.size - 1) }
+  claim if @furthest is none { result == @position }
+
+  if @is_at_end() and @furthest is not none { @position - 1 } else { @position }
 }
 
 // Whether each of these markers that's for this job will arrive before it's settled, if at all.
@@ -150,7 +163,7 @@ internal fn Job.confirm(edit self, words: Size) {
 
 // Keeps a move until the job is settled.
 internal fn Job.add_move(edit self, move: Move) {
-  proved require @message.allows(move) and not @is_in_chip()
+  proved require @message.allows(move) and not @is_in_chip() and not @is_finished()
   claim @moves == old @moves + [move]
 
   @moves.push(move)
@@ -159,12 +172,12 @@ internal fn Job.add_move(edit self, move: Move) {
 internal fn Job.take_moves(edit self) -> List<Move> { replace(edit @moves, []) }
 
 internal fn Job.make_move(edit self, move: Move) {
-  proved require @message.allows(move) and not @is_in_chip() and not @is_finished()
+  proved require @message.allows(move) and not @is_in_chip() and @moves.is_empty()
 
   // No lead-in shifts it from where the move leads.
   claim @resume_point() == @position
 
-  @position = @message.destination(@position, move)
+  @position = @message.destination(@move_origin(), move)
   @furthest = none
 }
 

@@ -106,8 +106,31 @@ internal fn interrupt_jobs(
   }
 }
 
+// Confirms the first `words` words of the job at this place. If that finishes it, this removes it
+// and returns true.
+internal fn confirm_job(
+  edit jobs: Deque<Job>,
+  at: Size,
+  words: Size,
+  edit events: Events,
+) -> ignorable Bool {
+  proved require at < jobs.size and has_rising_ids(jobs.items())
+  proved require is_written_in_order(jobs.items()) and agrees_with(jobs.items(), events.accounts)
+  claim has_rising_ids(jobs.items())
+  claim is_written_in_order(jobs.items())
+  claim agrees_with(jobs.items(), events.accounts)
+  claim keeps_stages(jobs.items(), (old jobs).items(), at, result)
+  claim events.open_count() == (old events).open_count() - Int(result)
+  claim only_changes(events.accounts, old events.accounts, (old jobs)[at].id)
+
+  // Any job that's ahead of it has been heard to its end, and is waiting to be moved.
+  if at > 0 and not jobs[at - 1].is_at_end() { panic("a lane is spoken in order") }
+  report_words(edit jobs[at], words, edit events)
+  remove_if_finished(edit jobs, at, edit events)
+}
+
 // Confirms the job's first `words` words, and reports those that are new.
-internal fn report_words(edit job: Job, words: Size, edit events: Events) {
+fn report_words(edit job: Job, words: Size, edit events: Events) {
   proved require agrees_with([job], events.accounts)
   claim job.id == old job.id
     and job.stage == old job.stage
@@ -131,29 +154,23 @@ internal fn move_job(edit jobs: Deque<Job>, at: Size, edit events: Events) -> Bo
   claim has_rising_ids(jobs.items())
   claim is_written_in_order(jobs.items())
   claim agrees_with(jobs.items(), events.accounts)
-  claim jobs.size == old jobs.size - Int(result)
-  claim every i, job in jobs {
-    was = (old jobs)[if result and i >= at { i + 1 } else { i }]
-    job.id == was.id and job.stage == was.stage
-  }
-
-  claim events.accounts.size == old events.accounts.size
+  claim keeps_stages(jobs.items(), (old jobs).items(), at, result)
   claim events.open_count() == (old events).open_count() - Int(result)
-  claim every id, account in events.accounts {
-    account.lane == (old events.accounts)[id].lane
-      and (id == Int((old jobs)[at].id) or account == (old events.accounts)[id])
-  }
-
+  claim only_changes(events.accounts, old events.accounts, (old jobs)[at].id)
   claim before Events.push(_, event) { event is :moved(_, _) | :finished(_) }
   claim before Job.make_move(job, _) { job.id == (old jobs)[at].id }
 
   report_moves(edit jobs[at], edit events)
+  remove_if_finished(edit jobs, at, edit events)
+}
+
+inline fn remove_if_finished(edit jobs: Deque<Job>, at: Size, edit events: Events) -> Bool {
   if not jobs[at].is_finished() { return false }
   events.push(:finished(jobs.remove(at).id))
   true
 }
 
-// Makes the job's moves in order, and reports each. Any after one that finishes it are dropped.
+// Makes the job's moves in order, and reports each.
 internal fn report_moves(edit job: Job, edit events: Events) {
   proved require agrees_with([job], events.accounts) and not job.is_in_chip()
   claim job.id == old job.id
@@ -161,23 +178,25 @@ internal fn report_moves(edit job: Job, edit events: Events) {
     and identical(job.message, old job.message)
   claim job.moves.is_empty()
   claim if not (old job).moves.is_empty() { job.resume_point() == job.position }
-  claim job.position == position_after(job.message, old job.position, old job.moves)
+  claim job.position == position_after(job.message, (old job).move_origin(), old job.moves)
   claim events.accounts == with_moves(old events.accounts, job.id, job.position, 0)
 
-  // Each move that's made is reported, with the word that it led to.
-  claim Events.push.calls.size == Job.make_move.calls.size
+  // Every move is made, and is reported with the word that it led to.
+  claim Job.make_move.calls.size == (old job.moves).size
+  claim Events.push.calls.size == (old job.moves).size
   claim before Events.push(_, event) {
     made = (old job.moves).first_items(Events.push.calls.size + 1)
-    event == :moved(old job.id, position_after(old job.message, old job.position, made))
+    event == :moved(old job.id, position_after(old job.message, (old job).move_origin(), made))
   }
 
   for at, move in job.take_moves() {
-    invariant job.is_finished() or Events.push.calls.size == at
-    invariant job.position == position_after(job.message, old job.position, (old job.moves)[..at])
+    invariant Events.push.calls.size == at and Job.make_move.calls.size == at
+    invariant if at == 0 { job.position == old job.position } else { job.furthest is none }
+    invariant job.move_origin()
+      == position_after(job.message, (old job).move_origin(), (old job.moves)[..at])
     invariant events.accounts
       == with_moves(old events.accounts, job.id, job.position, (old job.moves).size - at)
 
-    if job.is_finished() { continue }
     job.make_move(move)
     events.push(:moved(job.id, job.position))
   }
@@ -220,6 +239,21 @@ internal spec fn carry_on(jobs: [Job], earlier: [Job]) -> Bool {
   jobs.size == earlier.size and every at, job in jobs { job.carries_on(earlier[at]) }
 }
 
+// Whether they're the same jobs in the same stages, without the one at this place if it's gone.
+spec fn keeps_stages(jobs: [Job], earlier: [Job], at: Int, is_gone: Bool) -> Bool {
+  jobs.size == earlier.size - Int(is_gone) and every i, job in jobs {
+    was = earlier[if is_gone and i >= at { i + 1 } else { i }]
+    job.id == was.id and job.stage == was.stage
+  }
+}
+
+// Whether the accounts are in the same lanes, and only this message's has changed.
+spec fn only_changes(accounts: [Account], earlier: [Account], changed: MessageId) -> Bool {
+  accounts.size == earlier.size and every id, account in accounts {
+    account.lane == earlier[id].lane and (id == Int(changed) or account == earlier[id])
+  }
+}
+
 // Whether the accounts are in the same lanes, and only those of these jobs have changed.
 spec fn only_shifts(accounts: [Account], earlier: [Account], jobs: [Job]) -> Bool {
   accounts.size == earlier.size and every id, account in accounts {
@@ -254,7 +288,7 @@ spec fn only_adds_for(marks: [Mark], earlier: [Mark], jobs: [Job]) -> Bool {
   }
 }
 
-// Whether each job has words left, and the caller has been told just where it has got to.
+// Whether each job has words or moves left, and the caller has been told just where it has got to.
 internal spec fn agrees_with(jobs: [Job], accounts: [Account]) -> Bool {
   every job in jobs {
     accounts.get(Int(job.id)) is some(account)
@@ -262,15 +296,15 @@ internal spec fn agrees_with(jobs: [Job], accounts: [Account]) -> Bool {
       and account.words == job.message.words.size
       and account.position == job.position
       and account.moves == job.moves.size
-      and account.position < account.words
+      and (account.position < account.words or account.moves > 0)
   }
 }
 
-// Each move starts from where the last one led, unless that was the message's end.
+// Each move starts from where the last one led.
 spec fn position_after(message: Message, start: Size, moves: [Move]) -> Size {
   latest = moves.last() else return start
   from = position_after(message, start, moves[..moves.size - 1])
-  if from < message.words.size and message.allows(latest) {
+  if from <= message.words.size and message.allows(latest) {
     message.destination(from, latest)
   } else {
     from

@@ -19,7 +19,7 @@ internal type Boundary = inside_price | between_words | price_edge | section_end
 
 pub type Move =
   // To a section's start: 1 is the next, -1 the previous, and 0 this one again. Before the first
-  // means the first, and beyond the last finishes the message.
+  // means the first, and beyond the last means the message's end.
   | by_sections(Int)
   // To the word with this number, or to the first word of the price that it's in.
   | to_word(Int)
@@ -177,6 +177,9 @@ internal fn Message.can_start_at(self, word: Size) -> Bool {
 // Returns the number of the section that has this word, counting from 0.
 fn Message.section_of(self, word: Size) -> Size { @breaks.partition_point(start => start <= word) }
 
+// A break at the end doesn't count, since no words follow it.
+fn Message.section_count(self) -> Size { @breaks.partition_point(start => start < @words.size) + 1 }
+
 // Returns what comes after the first `count` words.
 internal fn Message.boundary_after(self, count: Size) -> Boundary {
   require 1 <= count <= @words.size
@@ -206,15 +209,24 @@ internal fn Message.allows(self, move: Move) -> Bool {
   }
 }
 
-// Returns the word that a move leads to from this one, or the number of words if it goes beyond
-// the last section.
+// Returns the word that a move leads to from this one. For either, the number of words stands for
+// the place beyond the last section.
 internal fn Message.destination(self, from: Size, move: Move) -> Size {
-  proved require from < @words.size and @allows(move)
+  proved require from <= @words.size and @allows(move)
   claim @can_start_at(result)
   claim if move is :by_sections(count) {
     every section in 0..=@breaks.size {
       if @section_start(section) <= from < @section_start(section + 1) {
         result == @section_start(section + count)
+      }
+    }
+  }
+
+  // The end is one section on from the last, however far the move that led there went.
+  claim if move is :by_sections(count) and from == @words.size {
+    every last in 0..=@breaks.size {
+      if @section_start(last) < from == @section_start(last + 1) {
+        result == @section_start(last + 1 + count)
       }
     }
   }
@@ -227,7 +239,7 @@ internal fn Message.destination(self, from: Size, move: Move) -> Size {
   match move {
     :by_sections(count) => {
       // The count may be any Int, so it's compared before it's added.
-      section = @section_of(from)
+      section = if from < @words.size { @section_of(from) } else { @section_count() }
       if count <= -section { return 0 }
       if count > @breaks.size - section { return @words.size }
       @breaks[section + count - 1]

@@ -67,8 +67,16 @@ test "a move by sections leads to a section's start, or to the end" {
   }
 }
 
+test "a move from beyond the last section only leads back" {
+  var message = product()
+  if each(false, true) { message.begin_section() }
+  counts = [Int.min_value(), -4, -3, -2, -1, 0, 1, Int.max_value()]
+  expect counts.map(count => message.destination(7, :by_sections(count)))
+    == [0, 0, 0, 2, 5, 7, 7, 7]
+}
+
 test "a move to a word leads there, or to the start of its price" {
-  from = each(0..7)
+  from = each(0..=7)
   expect List.filled_by(7, word => product().destination(from, :to_word(word)))
     == [0, 1, 2, 3, 3, 5, 6]
 }

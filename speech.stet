@@ -9,8 +9,8 @@ import ./chip { Chip, Report, queue_size }
 import ./events { Events }
 import ./job { Job }
 import ./lane {
-  agrees_with, are_same_jobs, carry_on, find_job, has_rising_ids, interrupt_jobs, is_outside_chip,
-  is_written_in_order, move_job, report_moves, report_words, wait_for, write_jobs,
+  agrees_with, are_same_jobs, carry_on, confirm_job, find_job, has_rising_ids, interrupt_jobs,
+  is_outside_chip, is_written_in_order, move_job, report_moves, wait_for, write_jobs,
 }
 import ./markers { Mark, Markers }
 import ./message
@@ -185,7 +185,8 @@ pub fn Driver.cancel(edit self, id: MessageId) -> ignorable Bool uses Chip {
 
 // Moves a message, which keeps its priority and its turn. It returns false, and changes nothing, if
 // the message has ended or has no such word. If the message is in the chip, whatever is in there is
-// interrupted, and the move is made once the chip has reported how much was heard.
+// interrupted, and the move is made once the chip has reported how much was heard. The message
+// doesn't finish before then, so only a cancel drops a move.
 pub fn Driver.move(edit self, id: MessageId, move: Move) -> ignorable Bool uses Chip {
   claim never uses Job.confirm
   claim result == any lane in old @lanes {
@@ -393,21 +394,11 @@ fn Driver.confirm(edit self, mark: Mark) {
   claim (Job.confirm called) == (old self).has_job(mark.message)
 
   (lane, at) = @find(mark.message) else return
-  if at > 0 { panic("a lane is spoken in order") }
-
-  edit job = @lanes[lane][0]
-  report_words(edit job, mark.words, edit @events)
-
-  // The search is slow without this.
-  prove every id, account in @events.accounts { account.lane == (old @events.accounts)[id].lane }
-  if job.is_finished() {
-    @events.push(:finished(job.id))
-    _ = @lanes[lane].pop_front()
-
-    // Each job that's left has moved up by one, and every account is still in its lane.
-    prove every i, left in @lanes[lane] { left.id == (old @lanes)[lane][i + 1].id }
-    prove every id, account in @events.accounts { account.lane == (old @events.accounts)[id].lane }
+  prove every other in 0..3 {
+    other == lane or every job in @lanes[other] { job.id != mark.message }
   }
+
+  confirm_job(edit @lanes[lane], at, mark.words, edit @events)
 }
 
 fn Driver.add_move(edit self, lane: Size, at: Size, move: Move) {

@@ -1030,6 +1030,21 @@ test "a huge message is skimmed by as many quick moves as it has sections" {
   expect events_of(edit driver)[1..=huge] == List.filled_by(huge, at => Event.moved(id, 2 * at + 2))
 }
 
+test "a huge backlog waits its turn behind a message that's moved from its end" {
+  Chip.report_delay = 200ms
+  var driver = Driver()
+  ids = List.filled_by(huge, _ => driver.say(message_of("tea", skimming)))
+  run_for(edit driver, 160ms)
+  for _ in 0..huge { driver.move(ids[0], :by_sections(1)) }
+  driver.move(ids[0], :by_sections(-1))
+  run_until_idle(edit driver)
+  expect spelled(Simulation.take_heard()) == "teatea/" + "tea".repeat(huge - 1)
+  events = events_of(edit driver)
+  expect events.count(event => event is :moved(_, _)) == huge + 1
+  expect events.filter(event => event is :finished(_))
+    == ([ids[1], ids[0]] + ids[2..]).map(id => Event.finished(id))
+}
+
 test "a huge lead-in repeats a huge message, and a short one a huge price" {
   (lead_in, separator) = each((Int.max_value(), " "), (1, "-"))
   var driver = Driver()
