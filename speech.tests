@@ -605,6 +605,8 @@ fn tins(lead_in: LeadIn = 2) -> Message {
   message
 }
 
+const tins_sounds = "orgaGRENteasINNNsmalTINSmayyCONTnuts"
+
 fn announce(edit driver: Driver) -> ignorable MessageId {
   driver.say(message_of("SHUT", skimming), :urgent)
 }
@@ -647,21 +649,45 @@ test "a lead-in stops at the start of its section" {
   expect resumed_words(events_of(edit driver)) == [word]
 }
 
-test "lead-ins don't add up" {
+test "a lead-in is given once, and again after a new word" {
+  (second, words) = each((150ms, [2, 3, 3]), (50ms, [2, 2, 4]))
   var driver = Driver()
   driver.say(tins())
-  for time in [450ms, 150ms, 350ms] { pause_after(edit driver, time) }
-  expect resumed_words(events_of(edit driver)) == [2, 2, 3]
+  for time in [450ms, second, 250ms] { pause_after(edit driver, time) }
+  expect resumed_words(events_of(edit driver)) == words
   _ = Simulation.take_heard()
   run_for(edit driver, 1s)
-  expect spelled(Simulation.take_heard()) == "INNNsmalTINSmayyCONTnuts"
+  expect spelled(Simulation.take_heard()) == tins_sounds[4 * words[2]..]
 }
 
-test "a lead-in starts from the same word, however much of it has been repeated" {
+test "a message that's interrupted in its lead-in carries on from there" {
   var driver = Driver()
   driver.say(tins())
-  for time in [450ms, 0ms, 50ms, 150ms, 250ms, 150ms, 0ms] { pause_after(edit driver, time) }
-  expect resumed_words(events_of(edit driver)) == List.filled(7, 2)
+  for time in [450ms, 0ms, 50ms, 150ms, 150ms, 0ms, 150ms] { pause_after(edit driver, time) }
+  expect resumed_words(events_of(edit driver)) == [2, 2, 2, 3, 4, 4, 3]
+}
+
+test "late reports from a lead-in move it on, and only a new word brings it back" {
+  (time, word) = each((150ms, 3), (250ms, 4), (350ms, 3))
+  var driver = Driver()
+  driver.say(tins())
+  pause_after(edit driver, 450ms)
+  Chip.report_delay = 400ms
+  pause_after(edit driver, time)
+  expect resumed_words(events_of(edit driver)) == [2, word]
+}
+
+test "steady announcements don't keep a message with a lead-in from ending" {
+  var driver = Driver()
+  id = driver.say(tins())
+  run_for(edit driver, 450ms)
+  for _ in 0..5 {
+    announce(edit driver)
+    run_for(edit driver, 400ms)
+  }
+
+  events = events_of(edit driver)
+  expect resumed_words(events) == [2, 4, 6, 6, 8] and events.last() == :finished(id)
 }
 
 test "a lead-in counts from where late reports get the message to" {
@@ -736,15 +762,14 @@ test "a message that had been heard to its end repeats nothing" {
   expect events_of(edit driver) == [:interrupted(id), :spoken(id, 0), :finished(id)]
 }
 
-test "a lead-in that reaches into a price repeats all of it, and no more the next time" {
+test "a lead-in that reaches into a price repeats all of it, until it's confirmed again" {
   var driver = Driver(), message = message_of("only $FOUR-nine-FIVE each TINS", skimming)
   message.lead_in = each(1, 2, 3)
   driver.say(message)
   for time in [450ms, 150ms, 350ms] { pause_after(edit driver, time) }
-  expect resumed_words(events_of(edit driver)) == [1, 1, 1]
-  _ = Simulation.take_heard()
+  expect resumed_words(events_of(edit driver)) == [1, 1, 4]
   run_for(edit driver, 1s)
-  expect spelled(Simulation.take_heard()) == "FOURnineFIVEeachTINS"
+  expect spelled(Simulation.take_heard()) == "onlyFOURnineFIVEea/FOURni/FOURnineFIVEea/eachTINS"
 }
 
 test "a moved message has no lead-in until a word has been confirmed since the move" {
@@ -756,7 +781,7 @@ test "a moved message has no lead-in until a word has been confirmed since the m
   driver.move(id, :to_word(word))
   driver.go_on()
   for time in [50ms, 0ms, 150ms, 150ms] { pause_after(edit driver, time) }
-  expect resumed_words(events_of(edit driver)) == [word, word, word, word - 1, word - 1]
+  expect resumed_words(events_of(edit driver)) == [word, word, word, word - 1, word]
 }
 
 test "a message that's moved before it starts is first heard from there, even if it's interrupted" {
@@ -779,8 +804,6 @@ test "a message gets its lead-in when another is taken out of the chip" {
   run_for(edit driver, 1s)
   expect spelled(Simulation.take_heard()) == "orgaGRENteasINNNsmalTINSmayyCONTnu/mayyCONTnuts"
 }
-
-const tins_sounds = "orgaGRENteasINNNsmalTINSmayyCONTnuts"
 
 // Says the product, and forgets what's heard and reported in that time.
 fn hear_tins_for(edit driver: Driver, time: Duration) -> MessageId {
