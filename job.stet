@@ -153,6 +153,10 @@ internal fn Job.confirm(edit self, words: Size) {
       @message.lead_in_to(words)
     }
 
+  // Every marker gets it nearer to its end: to a new word, or else to a later one to resume from.
+  // Only a move takes either back, so it ends if each resumption gets a word confirmed.
+  claim words > (old @furthest else 0) or @resume_point() > (old self).resume_point()
+
   // A lead-in never starts further back than the last, unless there has been a move since.
   claim old @furthest is none or @resume_point() >= (old self).resume_point()
   claim @furthest == max(words, old @furthest else 0)

@@ -33,8 +33,7 @@ pub data Request {
   // The word and the sound that come next, or none if speech has to start again.
   next: (Size, Size)? = none,
   reported: Size = 0,
-  // The word that it last started from or was moved to, and the end of the words that it repeats.
-  started_from: Size = 0,
+  // The end of the words that its last lead-in repeats, or the word that it was last moved to.
   repeats_until: Size = 0,
   // The word that its last lead-in started from, unless it has been moved since.
   last_lead_in: Size = 0,
@@ -108,7 +107,8 @@ fn Request.destination(self, move: Move) -> Size {
   }
 }
 
-// Works out where the message resumes from, and notes that it has.
+// Works out where the message resumes from, and notes that it has. It only has a lead-in if a word
+// has been confirmed beyond those that it was repeating.
 fn Request.resume(edit self) {
   if @reported > @repeats_until {
     var first = @reported
@@ -121,11 +121,10 @@ fn Request.resume(edit self) {
     // The lead-ins never carry the shopper further and further back.
     expect first >= @last_lead_in
     @last_lead_in = first
-    @started_from = first
     @repeats_until = @reported
+    @reported = first
   }
 
-  @reported = @started_from
   @heard_at.truncate(@reported)
 }
 
@@ -227,7 +226,6 @@ pub fn Listener.read(edit self, event: Event, now: Duration) -> MessageId? {
       (move, _) = request.moves.remove(0)
       expect word == request.destination(move)
       request.reported = word
-      request.started_from = word
       request.repeats_until = word
       request.last_lead_in = 0
       if request.heard_at.size == request.words.size { request.due_at = now }

@@ -499,3 +499,35 @@ test "no call leaves the chip silent partway through a message" (seed: u64) {
     }
   }
 }
+
+// At worst it repeats every earlier word, one at a time, for each new one.
+test "a message ends if each resumption gets a word confirmed, whatever its lead-in" (seed: u64) {
+  var rng = random.new(seed), driver = Driver()
+  parts = List.filled_by(20, _ => random_part(edit rng)) + [Part.lead_in(rng.below(25))]
+  message = message_of(parts, size => List.filled(size, u8(1)))
+  var interruptions_left = message.word_count() * message.word_count()
+  with Chip, Simulation = SimulatedChip(1ms * rng.below(100)) {
+    id = driver.say(message)
+    var is_interrupted = false
+    while not driver.is_idle() {
+      Simulation.advance(1ms * rng.between(1, 25))
+      driver.poll()
+      var has_new_report = false
+      while driver.next_event() is some(event) {
+        if event is :resumed(_, _) { is_interrupted = false }
+        if event is :spoken(subject, _) and subject == id { has_new_report = not is_interrupted }
+      }
+
+      if not has_new_report { continue }
+      expect interruptions_left > 0
+      interruptions_left -= 1
+      is_interrupted = true
+      if rng.chance(0.5) {
+        driver.say(message_of([:word(1)], sounds_that_fit), :urgent)
+      } else {
+        driver.pause()
+        driver.go_on()
+      }
+    }
+  }
+}
