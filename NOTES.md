@@ -1,8 +1,7 @@
 # Notes
 
 ## Open questions
-- **What if a lead-in would start inside a price?** It goes further back, to the price's first word, since half a price is a wrong price (rule 2). So it can repeat more words than were asked for. Starting after the price would repeat fewer.
-- **Does a moved message get its lead-in?** Not until the chip has confirmed a word since the move, however often it's interrupted, because the place that was asked for has to be heard first (rule 8). After that it does, and may then go back once to words ahead of that place, within their section.
+There are none.
 
 ## Rules that must always hold
 1. I'm never told that a word was spoken before the chip has confirmed it, that time. A word that I hear again is confirmed again.
@@ -14,7 +13,7 @@
 7. Every message ends exactly once, as finished or as canceled.
 8. After a move, the next thing I hear of that message is the place that I asked for, in its own voice. No late marker shifts it from there.
 9. While paused I hear only urgent speech, and nothing is lost.
-10. However often I'm interrupted, the lead-ins never carry me further and further back.
+10. However often I'm interrupted, the lead-ins never carry me further and further back, and never keep a message from ending if each resumption gets a word confirmed.
 11. A message with no lead-in repeats no confirmed word unless I move it.
 12. After a restart, I hear each word in its own voice, and I'm never told that it was spoken on the strength of an earlier driver's marker. That isn't promised if one of its acknowledgments is still on its way.
 13. A move that's accepted is made, unless I cancel the message.
@@ -61,6 +60,8 @@
 ### Lead-ins
 - A message's lead-in is a number of words, from 0 up, and is 0 unless it's given.
 - Whatever interrupted a message, it resumes that many words before its first unconfirmed word, once the late reports are in. It never goes back beyond the start of that word's section.
-- If it's interrupted again before the chip has confirmed anything beyond the words that it's repeating, it starts from the same word as last time.
+- A lead-in that would start inside a price goes further back, to the price's first word, so it can repeat more words than were asked for.
+- A lead-in is given once. If the message is interrupted again before the chip has confirmed anything beyond the words that it's repeating, it resumes as if it had no lead-in, from the word that its events have got to once the late reports are in. It gets its lead-in again once a new word is confirmed, even by a late report.
+- A moved message has no lead-in until the chip has confirmed a word since the move, however often it's interrupted. After that it does, and may then go back to words ahead of the place that was asked for, within their section.
 - The resumed event gives the word that it really starts from, and words are reported in order from there, so the repeated ones are reported again. A lead-in has no moved event.
 - If late reports show that the message had been heard to its end, it finishes with no lead-in, unless it has a move to make.

@@ -39,7 +39,7 @@ None of them waits.
 | `message.add_word(sounds)` | Adds a word, in the pitch and speed that `message.voice` has now (each from 0 to 15). |
 | `message.add_price(words)` | Adds words that start again from the first if they're interrupted. |
 | `message.begin_section()` | Makes the next word or price the start of a section. One that gets no words doesn't count. |
-| `message.lead_in = count` | Makes the message go back this many words when it resumes, within their section, and further if it needs to reach a price's start. Those words are reported again. It's 0 unless it's set. |
+| `message.lead_in = count` | Makes the message go back this many words when it resumes, within their section, and further if it needs to reach a price's start. Those words are reported again. It doesn't go back again until a word beyond them is confirmed. It's 0 unless it's set. |
 | `driver.say(message, priority)` | Queues a message and returns its id. `:low`, `:normal` and `:urgent` each interrupt those before them, and equals wait their turn. |
 | `driver.silence()` | Flushes the chip, cancels every message and ends a pause. Call it on a keypress. |
 | `driver.cancel(id)` | Cancels one message. |
@@ -64,7 +64,7 @@ For other hardware, provide the four operations of the `Chip` port in chip.stet.
 
 ## How it works
 - **Markers** go after each word while there are plenty, and are spread out as they run short. The last one is kept for a price's edge or the end of a section or a message, and none goes inside a price. Those two ends always get one, and wait for it if need be. Speech resumes from the last marker that the chip reported, so it may repeat a few words.
-- **A lead-in** counts back from the furthest word that markers have got the message to, so repeating words doesn't shift it. A move forgets that word, so there's no lead-in until the next marker.
+- **A lead-in** comes due when a marker gets the message further than it has been, and resuming uses it up. So repeating words doesn't earn another. A move forgets how far that was, so there's no lead-in until the next marker.
 - **Late markers** are told from new ones by counting the chip's acknowledgments of flushes. So new speech can reuse every marker at once, and a late one still counts for the interrupted message that it came from.
 - **Taking over** is a flush, which doesn't hold up new speech. Every marker that arrives ahead of its acknowledgment is an earlier driver's. The reports that are waiting are read first, so that no old acknowledgment is taken for that one.
 - **A move** of a message that's in the chip flushes it at once, and is made when that flush is acknowledged. By then every marker that the chip passed has arrived, and there's one between each two sections, so the message's position is in the section that was sounding. If they show that it was heard to its end, it waits there for its moves, and a later message may finish first. The voice goes on after one report's delay.
@@ -83,7 +83,7 @@ These are proved, for messages of any length and any order of calls:
 - **A marker stands for just the words ahead of it.** None goes inside a word or a price, and there's one between each two sections.
 - **Resuming skips nothing.** An interrupted message waits until the chip has acknowledged the flush. It then starts at its first unconfirmed word, or earlier by its lead-in, or where a move led. That's never partway through a price, and it's the word that `:resumed` gives.
 - **A lead-in goes back by its number of words,** counting from the furthest point that's been confirmed since the message's start or its last move. It stops at its section's start, and only goes further to reach a price's start. A lead-in of 0 never goes back.
-- **Lead-ins don't add up.** Unless it's moved, a message resumes from the same word until a new word is confirmed, and no lead-in starts further back than the last.
+- **A lead-in is given once, and they don't add up.** Until a new word is confirmed, a message that has had its lead-in resumes from the word that its events have got to. So each marker either reaches a new word or leads to a later one to resume from. Unless the message is moved, no lead-in starts further back than the last.
 - **A late marker never advances a newer message.** A marker only advances the message that it was written for. One from before a flush is never taken for one from after it, and no id is used twice.
 - **An earlier driver's voice and markers count for nothing.** A driver writes nothing until it has flushed the chip, and reads every report that's waiting ahead of that flush. No `poll` fails before then, and no marker confirms a word or is refused until an acknowledgment has been read after it.
 - **A move leads where it was asked to.** Moves are made in order, the first from where the reports had got to, or from the last word if that's the end, and each other from where the last led. The end counts as one section on from the last. Each is reported with its word. No late marker shifts the message from there, and it has no lead-in until another word is confirmed.
@@ -104,7 +104,7 @@ These are checked at run time, and a failure panics:
 These are only tested:
 - **The time from keypress to silence.** test/keypress.stet gives `silence`, `pause`, an announcement, and a `cancel` or either move of the current message half a millisecond each to reach the chip, with a million messages waiting behind one of a million sections.
 - **That a move counts from the section that's heard at the call.** The steps that it rests on are proved above, but not the whole, since that depends on the chip.
-- **That speech keeps moving:** the queue is refilled with no gaps, no call leaves the chip silent partway through a message of one section, an announcement starts at once, even during a pause, confirmed words and moves are reported promptly, held speech resumes after `go_on`, and a message that's left alone does end. All that's proved is that every `poll` tries a refill, even if it fails.
+- **That speech keeps moving:** the queue is refilled with no gaps, no call leaves the chip silent partway through a message of one section, an announcement starts at once, even during a pause, confirmed words and moves are reported promptly, held speech resumes after `go_on`, and a message does end if it's left alone, or if each resumption gets a word confirmed. All that's proved is that every `poll` tries a refill, even if it fails.
 - That a faulty chip's reports can't make the driver panic, and that a new driver recovers from a lost one.
 - Which other boundaries get a marker, that `:interrupted` and `:resumed` come in turn, and the simulated chip itself.
 

@@ -19,6 +19,8 @@ internal unique type Job {
   // The furthest word that markers have got it to, or none if none has arrived since its start or
   // its latest move. It's ahead of the position while a lead-in is being repeated.
   internal readonly furthest: Size? = none,
+  // Whether a new word has been confirmed since it last resumed or was moved.
+  internal readonly is_lead_in_due: Bool = false,
   internal readonly stage: Stage = :waiting,
   // The moves that have been accepted but not yet made, oldest first.
   internal readonly moves: List<Move> = [],
@@ -29,6 +31,9 @@ internal unique type Job {
   claim @resume_point() <= @position
   claim every start in @message.breaks { not (@resume_point() < start <= @position) }
   claim if @message.lead_in == 0 { @resume_point() == @position }
+  // A lead-in counts from the furthest word, and nothing goes back further, so they don't add up.
+  claim if @is_lead_in_due { @furthest == @position }
+  claim if @furthest is some(word) { @message.lead_in_to(word) <= @resume_point() }
   // Being interrupted and resuming never change where it would resume from.
   claim every method except [confirm, make_move] {
     @furthest == old @furthest and @resume_point() == (old self).resume_point()
@@ -62,10 +67,10 @@ internal fn Job.is_settled(self, markers: Markers) -> Bool {
   }
 }
 
-// Returns the word to resume from. A lead-in counts from the furthest word, so that they don't add
-// up, and there's none just after a move, so that the place that was asked for is heard first.
+// Returns the word to resume from. A lead-in is given once, so that the message gets on, and not
+// just after a move, so that the place that was asked for is heard first.
 internal fn Job.resume_point(self) -> Size {
-  if @furthest is some(word) { @message.lead_in_to(word) } else { @position }
+  if @is_lead_in_due { @message.lead_in_to(@position) } else { @position }
 }
 
 // Returns the word that the next move counts from. That's its last if it was heard to its end,
@@ -101,7 +106,9 @@ internal spec fn Job.sounds_unmarked(self) -> Int {
 
 // Whether the two differ in nothing but their stage.
 internal spec fn Job.matches(self, other: Job) -> Bool {
-  @position == other.position and @has_same_history(other)
+  @position == other.position
+    and @is_lead_in_due == other.is_lead_in_due
+    and @has_same_history(other)
 }
 
 // Whether it matches `earlier`, except that it has gone back by its lead-in if it has resumed
@@ -110,10 +117,11 @@ internal spec fn Job.carries_on(self, earlier: Job) -> Bool {
   has_resumed = earlier.stage is :interrupted(_) and @is_in_chip()
   @has_same_history(earlier)
     and @position == if has_resumed { earlier.resume_point() } else { earlier.position }
+    and @is_lead_in_due == (earlier.is_lead_in_due and not has_resumed)
     and (@stage == earlier.stage or @is_in_chip())
 }
 
-// Whether the two differ in nothing but their stage and their position.
+// Whether the two differ in nothing but their stage, and what resuming changes.
 internal spec fn Job.has_same_history(self, other: Job) -> Bool {
   @id == other.id
     and @furthest == other.furthest
@@ -139,30 +147,33 @@ internal fn Job.finish_writing(edit self) {
 internal fn Job.interrupt(edit self, era: Era) { @stage = :interrupted(era) }
 
 // Records that the message has gone back into the chip. Its words are reported from there.
-internal fn Job.resume(edit self) { @position = @resume_point() }
+internal fn Job.resume(edit self) {
+  @position = @resume_point()
+  @is_lead_in_due = false
+}
 
 // Records that the chip has spoken up to the end of the first `words` words.
 internal fn Job.confirm(edit self, words: Size) {
   require @position < words and @message.can_start_at(words)
 
-  // Words that are being repeated don't change where it would resume from, and new ones do.
+  // After words that are being repeated it would resume with no lead-in, and after new ones with
+  // it.
   claim @resume_point()
-    == if old @furthest is some(word) and words <= word {
-      (old self).resume_point()
-    } else {
-      @message.lead_in_to(words)
-    }
+    == if words > (old @furthest else 0) { @message.lead_in_to(words) } else { words }
 
   // Every marker gets it nearer to its end: to a new word, or else to a later one to resume from.
   // Only a move takes either back, so it ends if each resumption gets a word confirmed.
   claim words > (old @furthest else 0) or @resume_point() > (old self).resume_point()
 
   // A lead-in never starts further back than the last, unless there has been a move since.
-  claim old @furthest is none or @resume_point() >= (old self).resume_point()
+  claim if old @furthest is some(word) { @resume_point() >= @message.lead_in_to(word) }
   claim @furthest == max(words, old @furthest else 0)
 
   @position = words
-  @furthest = max(@furthest else words, words)
+  if words > (@furthest else 0) {
+    @furthest = words
+    @is_lead_in_due = true
+  }
 }
 
 // Keeps a move until the job is settled.
@@ -183,6 +194,7 @@ internal fn Job.make_move(edit self, move: Move) {
 
   @position = @message.destination(@move_origin(), move)
   @furthest = none
+  @is_lead_in_due = false
 }
 
 // Returns where to write from, or none if there's nothing to write now.

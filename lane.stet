@@ -66,7 +66,7 @@ internal fn write_jobs(
 fn report_resumed(edit job: Job, edit events: Events) {
   proved require agrees_with([job], events.accounts)
   claim job.has_same_history(old job) and job.stage == old job.stage
-  claim job.position == (old job).resume_point()
+  claim job.position == (old job).resume_point() and not job.is_lead_in_due
   claim events.accounts == with_position(old events.accounts, job.id, job.position)
 
   job.resume()
@@ -122,6 +122,12 @@ internal fn confirm_job(
   claim keeps_stages(jobs.items(), (old jobs).items(), at, result)
   claim events.open_count() == (old events).open_count() - Int(result)
   claim only_changes(events.accounts, old events.accounts, (old jobs)[at].id)
+  claim Job.confirm called
+  claim before Job.confirm(job, count) { job.id == (old jobs)[at].id and count == words }
+  claim before Events.push(_, event) {
+    event is :finished(_)
+      or (event is :spoken(id, word) and id == (old jobs)[at].id and word < words)
+  }
 
   // Any job that's ahead of it has been heard to its end, and is waiting to be moved.
   if at > 0 and not jobs[at - 1].is_at_end() { panic("a lane is spoken in order") }
@@ -137,6 +143,9 @@ fn report_words(edit job: Job, words: Size, edit events: Events) {
     and identical(job.message, old job.message)
   claim job.position == words and job.moves == old job.moves
   claim events.accounts == with_position(old events.accounts, job.id, words)
+  claim before Events.push(_, event) {
+    event is :spoken(id, word) and id == (old job).id and word < words
+  }
 
   first = job.position
   job.confirm(words)

@@ -28,7 +28,8 @@ pub type Move =
 pub type Message {
   // The voice for the words that are added next.
   pub voice: Voice,
-  // How many words the whole message goes back by when it resumes after an interruption.
+  // How many words the whole message goes back by when it resumes after an interruption. It only
+  // does that again once a new word has been confirmed.
   pub lead_in: LeadIn = 0,
   internal readonly sounds: List<Sound> = [],
   internal readonly words: List<Word> = [],
