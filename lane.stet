@@ -200,7 +200,6 @@ internal fn report_moves(edit job: Job, edit events: Events) {
 
   for at, move in job.take_moves() {
     invariant Events.push.calls.size == at and Job.make_move.calls.size == at
-    invariant if at == 0 { job.position == old job.position } else { job.furthest is none }
     invariant job.move_origin()
       == position_after(job.message, (old job).move_origin(), (old job.moves)[..at])
     invariant events.accounts
