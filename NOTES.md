@@ -1,7 +1,7 @@
 # Notes
 
 ## Open questions
-There are none.
+- **May a new driver's first keypress wait for the earlier one's unread reports?** It does, by one call to the chip and one more for each of them, though rule 4 says at once. Flushing first would make its own acknowledgment look like an unread one, and break rule 12. It only shows if the earlier driver flushed many times without polling.
 
 ## Rules that must always hold
 1. I'm never told that a word was spoken before the chip has confirmed it, that time. A word that I hear again is confirmed again.
@@ -22,7 +22,7 @@ There are none.
 ### The chip
 - The chip acknowledges each flush on the same line as its markers. That line may be slow, but never loses, repeats or reorders a report.
 - A chip has one driver at a time. A new one takes it over with one flush, at its first `pause`, `silence` or `say` of any words, and until then the earlier one's speech runs on. It can't tell a chip that has just been powered on, so it flushes that too.
-- It reads the reports that are waiting ahead of that flush, even on a keypress, since its own acknowledgment would look like the earlier driver's. Those are dropped, and so is each marker until the flush is acknowledged.
+- Every report that arrives before that flush is dropped, and so is each marker until it's acknowledged.
 - Any other report that isn't due makes `poll` fail with `UnexpectedReport`, and is dropped. That poll still refills the queue, and leaves any later reports for the next.
 
 ### Speaking
@@ -37,7 +37,7 @@ There are none.
 - A keypress silences urgent speech too, and ends a pause.
 - The count in a canceled event is the word that the message's events had got it to, so a lead-in only takes it back once the message has resumed. A few more may have been heard before a cancel, and are never reported.
 - Canceling drops any move that hasn't been reported yet.
-- Canceling a message that's in the chip flushes it, so another message that's in there with it is interrupted, and resumes with its lead-in.
+- Canceling a message that's in the chip flushes it, so another message that's in there with it is interrupted, and resumes with any lead-in that it's due.
 
 ### Sections and moves
 - A section can begin before any word or price. One that gets no words doesn't count, so a plain message is one section.

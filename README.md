@@ -67,7 +67,7 @@ For other hardware, provide the four operations of the `Chip` port in chip.stet.
 - **A lead-in** comes due when a marker gets the message further than it has been, and resuming uses it up. So repeating words doesn't earn another. A move forgets how far that was, so there's no lead-in until the next marker.
 - **Late markers** are told from new ones by counting the chip's acknowledgments of flushes. So new speech can reuse every marker at once, and a late one still counts for the interrupted message that it came from.
 - **Taking over** is a flush, which doesn't hold up new speech. Every marker that arrives ahead of its acknowledgment is an earlier driver's. The reports that are waiting are read first, so that no old acknowledgment is taken for that one.
-- **A move** of a message that's in the chip flushes it at once, and is made when that flush is acknowledged. By then every marker that the chip passed has arrived, and there's one between each two sections, so the message's position is in the section that was sounding. If they show that it was heard to its end, it waits there for its moves, and a later message may finish first. The voice goes on after one report's delay.
+- **A move** of a message that's in the chip flushes it at once, and is made when that flush is acknowledged. By then every marker that the chip passed has arrived, and there's one between each two sections, so the message's position is in the section that was sounding. The voice goes on after one report's delay. If those markers show that the message was heard to its end, it waits there for its moves, and a later one may finish first.
 - **From keypress to silence** takes one call to the chip, which `silence` makes before any other work, and then the chip's fade, which is 2 ms in the simulation. `pause` and `move` first only look up what to stop. If the flush is a driver's first, one call comes ahead of it, and one more for each report that's waiting. A key that's pressed during another of the driver's calls waits for it. A `poll` makes at most 35 calls to the chip, and one more for each report.
 
 bench/main.stet runs a day of skimming, with two flushes a second, in about 0.3 s, including the simulated chip. With a million messages waiting, an announcement cuts in within a few microseconds, though canceling one from the middle, or moving it beyond its end, takes milliseconds, and a `say` that has to enlarge the backlog can take tens of them. Leading in from the start of a price of a million words takes 2 to 3 ms.
@@ -85,10 +85,10 @@ These are proved, for messages of any length and any order of calls:
 - **A lead-in goes back by its number of words,** counting from the furthest point that's been confirmed since the message's start or its last move. It stops at its section's start, and only goes further to reach a price's start. A lead-in of 0 never goes back.
 - **A lead-in is given once, and they don't add up.** Until a new word is confirmed, a message that has had its lead-in resumes from the word that its events have got to. So each marker either reaches a new word or leads to a later one to resume from. Unless the message is moved, no lead-in starts further back than the last.
 - **A late marker never advances a newer message.** A marker only advances the message that it was written for. One from before a flush is never taken for one from after it, and no id is used twice.
-- **An earlier driver's voice and markers count for nothing.** A driver writes nothing until it has flushed the chip, and reads every report that's waiting ahead of that flush. No `poll` fails before then, and no marker confirms a word or is refused until an acknowledgment has been read after it.
+- **An earlier driver's voice and markers count for nothing.** A driver writes nothing until it has flushed the chip, and reads every report that's waiting ahead of that flush. No `poll` fails before then, and no marker confirms a word or is refused until that flush has been acknowledged.
 - **A move leads where it was asked to.** Moves are made in order, the first from where the reports had got to, or from the last word if that's the end, and each other from where the last led. The end counts as one section on from the last. Each is reported with its word. No late marker shifts the message from there, and it has no lead-in until another word is confirmed.
 - **A move is refused just when the message has ended or has no such word,** and then nothing changes. Once one is accepted, no more of the message is written until it's made.
-- **Only a cancel drops an accepted move.** A message doesn't finish until it has had a `:moved` for each. That it doesn't wait forever is only tested.
+- **Only `cancel` or `silence` drops an accepted move.** A message doesn't finish until it has had a `:moved` for each. That it doesn't wait forever is only tested.
 - **Only urgent speech is in the chip during a pause,** and only `go_on` or `silence` ends one. Pausing and going on drop no message, and change no message's place except by its lead-in.
 - **`silence` flushes the chip before it discards any message,** and then leaves none waiting. That's its only call to the chip, once the driver has taken that over.
 - **Other calls flush just when they have to:** `cancel` or an accepted `move` if its message is in the chip, `pause` if low or normal speech is, and `say` if less urgent speech is and the new message has words. `pause`, and `say` with words, also flush a chip that hasn't been taken over.
@@ -98,13 +98,13 @@ These are proved, for messages of any length and any order of calls:
 - **The chip's limits are kept.** A refill never writes more than the chip said it had room for, and never stops inside a word that fits the queue. No marker is written again until it has been reported or flushed.
 
 These are checked at run time, and a failure panics:
-- A marker advances its message to a place outside a price, and any message that's just ahead of that one in its priority has got to its end. The exception is a marker whose message has ended, and it's proved that only those are ignored.
+- A marker advances its message to a place outside a price, and any message that's just ahead of that one in its priority has got to its end. The exceptions are a marker whose message has ended and one from before the chip was taken over, and it's proved that only those are ignored.
 - The indexes and counts that `stet check -v` lists.
 
 These are only tested:
 - **The time from keypress to silence.** test/keypress.stet gives `silence`, `pause`, an announcement, and a `cancel` or either move of the current message half a millisecond each to reach the chip, with a million messages waiting behind one of a million sections.
 - **That a move counts from the section that's heard at the call.** The steps that it rests on are proved above, but not the whole, since that depends on the chip.
-- **That speech keeps moving:** the queue is refilled with no gaps, no call leaves the chip silent partway through a message of one section, an announcement starts at once, even during a pause, confirmed words and moves are reported promptly, held speech resumes after `go_on`, and a message does end if it's left alone, or if each resumption gets a word confirmed. All that's proved is that every `poll` tries a refill, even if it fails.
+- **That speech keeps moving:** the queue is refilled with no gaps, no call leaves the chip silent partway through a message of one section, an announcement starts at once, even during a pause, confirmed words and moves are reported promptly, held speech resumes after `go_on`, and a message does end if it's left alone, or if each resumption gets a word confirmed. Of that, it's only proved that every `poll` tries a refill, even if it fails, and that each marker gets its message further.
 - That a faulty chip's reports can't make the driver panic, and that a new driver recovers from a lost one.
 - Which other boundaries get a marker, that `:interrupted` and `:resumed` come in turn, and the simulated chip itself.
 

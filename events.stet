@@ -14,7 +14,8 @@ pub type Event =
   // A move led to the word with this number, or to the number of words if it went beyond the last
   // section.
   | moved(MessageId, Size)
-  // The message has been spoken or moved to its end, and has no move to make. It's its last event.
+  // The message has been spoken or moved to its end, and has no move to make. It's the message's
+  // last event.
   | finished(MessageId)
   // The message was dropped when its events had got it to the word with this number. It's the
   // message's last event.

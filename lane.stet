@@ -173,6 +173,7 @@ internal fn move_job(edit jobs: Deque<Job>, at: Size, edit events: Events) -> Bo
   remove_if_finished(edit jobs, at, edit events)
 }
 
+// It's inline so that its callers' facts prove that the event is allowed.
 inline fn remove_if_finished(edit jobs: Deque<Job>, at: Size, edit events: Events) -> Bool {
   if not jobs[at].is_finished() { return false }
   events.push(:finished(jobs.remove(at).id))
