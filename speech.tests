@@ -1,48 +1,11 @@
 import ./chip { Voice, marker_count, queue_size }
-import ./simulator { Heard, SimulatedChip, Simulation, fade_time }
+import ./simulator { SimulatedChip, Simulation, fade_time }
+import ./tests/helpers {
+  announce, events_of, flush_count, has_no_gap, message_of, offer, offer_end, run_for, skimming,
+  spelled, spoken_to_end, spoken_words, tins, tins_end, tins_sounds,
+}
 
 with Chip, Simulation = SimulatedChip()
-
-// Each letter is a sound. A price is written as "$four-ten", and "|" begins a section.
-fn message_of(text: Str, voice: Voice = Voice {}) -> Message {
-  var built = Message(voice)
-  for word in text.words() {
-    if word == "|" {
-      built.begin_section()
-    } else if word.strip_prefix("$") is some(price) {
-      built.add_price(price.bytes.split('-').list())
-    } else {
-      built.add_word(word)
-    }
-  }
-
-  built
-}
-
-fn run_for(edit driver: Driver, time: Duration) {
-  for _ in 0..time.ms() / 5 {
-    Simulation.advance(5ms)
-    driver.poll()
-  }
-}
-
-// Leaves out the first, which took the chip over.
-fn flush_count() -> Int { Chip.flush.calls.size - 1 }
-
-fn events_of(edit driver: Driver) -> List<Event> {
-  var events = List<Event>()
-  while driver.next_event() is some(event) { events.push(event) }
-  events
-}
-
-// A sound that was cut off is shown as a slash.
-fn spelled(heard: [Heard]) -> Text {
-  heard.map(each => if each.is_cut { u8('/') } else { each.sound }).utf8_lossy()
-}
-
-fn has_no_gap(heard: [Heard]) -> Bool {
-  List.filled_by(heard.size - 1, at => heard[at + 1].start - heard[at].end).all(gap => gap == 0ms)
-}
 
 test "messages are spoken in order, with no gaps, and each word is reported" {
   var driver = Driver()
@@ -359,20 +322,9 @@ test "speech resumes at the right word when an announcement is canceled before a
   expect spelled(Simulation.take_heard()) == "green/tea"
 }
 
-// Each word has four sounds, and so lasts 100 ms at this speed.
-const product_text = "GREN TEAS | only $FOUR-nine | WITH nuts"
-const skimming = Voice { speed: 15 }
-
-fn say_product(edit driver: Driver) -> MessageId { driver.say(message_of(product_text, skimming)) }
-
-// The events of a message that's spoken from this word to its end.
-fn spoken_to_end(id: MessageId, first: Size, count: Size = 7) -> List<Event> {
-  List.filled_by(count - first, at => Event.spoken(id, first + at)) + [Event.finished(id)]
-}
-
 test "a pause holds all but urgent speech, which then resumes from its price" {
   var driver = Driver()
-  id = say_product(edit driver)
+  id = driver.say(offer())
   run_for(edit driver, 450ms)
   driver.pause()
   Simulation.advance(2ms)
@@ -391,7 +343,7 @@ test "a pause holds all but urgent speech, which then resumes from its price" {
   run_for(edit driver, 1s)
   expect spelled(Simulation.take_heard()) == "FOURnineWITHnutsmilk"
   expect events_of(edit driver)
-    == [Event.resumed(id, 3)] + spoken_to_end(id, 3) + spoken_to_end(milk, 0, 1)
+    == [Event.resumed(id, 3)] + spoken_to_end(id, 3, offer_end) + spoken_to_end(milk, 0, 1)
 }
 
 test "a pause doesn't cut an announcement, and holds what that interrupted" {
@@ -439,7 +391,7 @@ test "canceling during a pause doesn't end it, and silencing does" {
 test "a move counts from the section that was sounding, though no word has been confirmed" {
   Chip.report_delay = 200ms
   var driver = Driver()
-  id = say_product(edit driver)
+  id = driver.say(offer())
   run_for(edit driver, 210ms)
   expect driver.next_event() is none and driver.move(id, :by_sections(1))
   Simulation.advance(2ms)
@@ -464,19 +416,20 @@ test "a move counts from the section that was sounding, though no word has been 
 test "a move back repeats words, and reports them again" {
   (count, word) = each((0, 2), (-1, 0), (-5, 0))
   var driver = Driver()
-  id = say_product(edit driver)
+  id = driver.say(offer())
   run_for(edit driver, 450ms)
   expect driver.move(id, :by_sections(count))
   run_for(edit driver, 1s)
   expect spelled(Simulation.take_heard())
     == "GRENTEASonlyFOURni/" + "GRENTEASonlyFOURnineWITHnuts"[4 * word..]
   expect events_of(edit driver)[3..]
-    == [Event.interrupted(id), :moved(id, word), :resumed(id, word)] + spoken_to_end(id, word)
+    == [Event.interrupted(id), :moved(id, word), :resumed(id, word)]
+      + spoken_to_end(id, word, offer_end)
 }
 
-// Says the product with reports 200 ms late, and makes these moves 10 ms apart, from 50 ms.
+// Says the offer, and makes these moves 10 ms apart, from 50 ms.
 fn skim_quickly(edit driver: Driver, moves: [Move]) -> MessageId {
-  id = say_product(edit driver)
+  id = driver.say(offer())
   run_for(edit driver, 50ms)
   for move in moves {
     expect driver.move(id, move)
@@ -493,7 +446,8 @@ test "quick moves apply in order" {
   id = skim_quickly(edit driver, [each(:by_sections(1), :to_word(2)), :by_sections(1)])
   expect spelled(Simulation.take_heard()) == "GR/WITHnuts" and flush_count() == 1
   expect events_of(edit driver)
-    == [Event.interrupted(id), :moved(id, 2), :moved(id, 5), :resumed(id, 5)] + spoken_to_end(id, 5)
+    == [Event.interrupted(id), :moved(id, 2), :moved(id, 5), :resumed(id, 5)]
+      + spoken_to_end(id, 5, offer_end)
 }
 
 test "a move beyond the last section finishes the message" {
@@ -507,7 +461,7 @@ test "a move beyond the last section finishes the message" {
 
 test "a move to a word starts its price, and one to no word or an ended message is refused" {
   var driver = Driver()
-  id = say_product(edit driver)
+  id = driver.say(offer())
   run_for(edit driver, 550ms)
   _ = events_of(edit driver)
   expect not driver.move(id, :to_word(each(7, -1))) and flush_count() == 0
@@ -516,7 +470,7 @@ test "a move to a word starts its price, and one to no word or an ended message 
   run_for(edit driver, 1s)
   expect spelled(Simulation.take_heard()) == "GRENTEASonlyFOURnineWI/FOURnineWITHnuts"
   expect events_of(edit driver)
-    == [Event.interrupted(id), :moved(id, 3), :resumed(id, 3)] + spoken_to_end(id, 3)
+    == [Event.interrupted(id), :moved(id, 3), :resumed(id, 3)] + spoken_to_end(id, 3, offer_end)
 
   expect not driver.move(id, each(:to_word(0), :by_sections(0)))
   expect driver.next_event() is none and flush_count() == 1
@@ -525,7 +479,7 @@ test "a move to a word starts its price, and one to no word or an ended message 
 test "moving an interrupted message doesn't disturb the announcement" {
   Chip.report_delay = each(5ms, 200ms)
   var driver = Driver()
-  id = say_product(edit driver)
+  id = driver.say(offer())
   run_for(edit driver, 250ms)
   driver.say(message_of("SHOP WILL SOON SHUT", skimming), :urgent)
   run_for(edit driver, 50ms)
@@ -538,7 +492,7 @@ test "moving an interrupted message doesn't disturb the announcement" {
 
 test "a move is reported during a pause, and silence cancels from there" {
   var driver = Driver()
-  id = say_product(edit driver)
+  id = driver.say(offer())
   run_for(edit driver, 250ms)
   driver.pause()
   run_for(edit driver, 50ms)
@@ -557,7 +511,7 @@ test "a move is reported during a pause, and silence cancels from there" {
 test "canceling drops a move that hasn't been reported" {
   Chip.report_delay = 200ms
   var driver = Driver()
-  id = say_product(edit driver)
+  id = driver.say(offer())
   run_for(edit driver, 310ms)
   driver.move(id, :by_sections(1))
   if each(false, true) { driver.cancel(id) } else { driver.silence() }
@@ -568,7 +522,7 @@ test "canceling drops a move that hasn't been reported" {
 test "a waiting message is moved at once, keeps its turn and disturbs nothing" {
   var driver = Driver()
   driver.say(message_of("organic jasmine blossom"))
-  ids = List.filled_by(3, _ => say_product(edit driver))
+  ids = List.filled_by(3, _ => driver.say(offer()))
   driver.move(ids[2], :to_word(6))
   driver.move(ids[1], :by_sections(3))
   driver.move(ids[0], :by_sections(2))
@@ -598,19 +552,6 @@ test "while a section waits for a marker, a move counts from the one just heard"
   expect spelled(Simulation.take_heard()) == "abcdefg"
 }
 
-// The words are "organic green tea in small tins" and "may contain nuts", in four sounds each.
-fn tins(lead_in: LeadIn = 2) -> Message {
-  var message = message_of("orga GREN teas INNN smal TINS | mayy CONT nuts", skimming)
-  message.lead_in = lead_in
-  message
-}
-
-const tins_sounds = "orgaGRENteasINNNsmalTINSmayyCONTnuts"
-
-fn announce(edit driver: Driver) -> ignorable MessageId {
-  driver.say(message_of("SHUT", skimming), :urgent)
-}
-
 // Lets speech run for a while, and then pauses it until the next whole second.
 fn pause_after(edit driver: Driver, time: Duration) {
   run_for(edit driver, time)
@@ -623,10 +564,6 @@ fn resumed_words(events: [Event]) -> List<Size> {
   events.filter_map(event => if event is :resumed(_, word) { some(word) } else { none })
 }
 
-fn spoken_words(id: MessageId, count: Size) -> List<Event> {
-  List.filled_by(count, word => Event.spoken(id, word))
-}
-
 test "a message resumes with its lead-in, and those words are reported again" {
   (lead_in, word, repeated) = each((2, 2, "teasINNN"), (0, 4, ""))
   var driver = Driver()
@@ -636,9 +573,9 @@ test "a message resumes with its lead-in, and those words are reported again" {
   run_for(edit driver, 1s)
   expect spelled(Simulation.take_heard()) == "orgaGRENteasINNNsm/SHUT{repeated}smalTINSmayyCONTnuts"
   expect events_of(edit driver)
-    == spoken_words(id, 4)
+    == spoken_words(id, 0, 4)
       + [Event.interrupted(id), :spoken(alert, 0), :finished(alert), :resumed(id, word)]
-      + spoken_to_end(id, word, 9)
+      + spoken_to_end(id, word, tins_end)
 }
 
 test "a lead-in stops at the start of its section" {
@@ -652,7 +589,7 @@ test "a lead-in stops at the start of its section" {
 test "a lead-in is given once, and again after a new word" {
   (second, words) = each((150ms, [2, 3, 3]), (50ms, [2, 2, 4]))
   var driver = Driver()
-  driver.say(tins())
+  driver.say(tins(lead_in: 2))
   for time in [450ms, second, 250ms] { pause_after(edit driver, time) }
   expect resumed_words(events_of(edit driver)) == words
   _ = Simulation.take_heard()
@@ -662,7 +599,7 @@ test "a lead-in is given once, and again after a new word" {
 
 test "a message that's interrupted in its lead-in carries on from there" {
   var driver = Driver()
-  driver.say(tins())
+  driver.say(tins(lead_in: 2))
   for time in [450ms, 0ms, 50ms, 150ms, 150ms, 0ms, 150ms] { pause_after(edit driver, time) }
   expect resumed_words(events_of(edit driver)) == [2, 2, 2, 3, 4, 4, 3]
 }
@@ -670,7 +607,7 @@ test "a message that's interrupted in its lead-in carries on from there" {
 test "late reports from a lead-in move it on, and only a new word brings it back" {
   (time, word) = each((150ms, 3), (250ms, 4), (350ms, 3))
   var driver = Driver()
-  driver.say(tins())
+  driver.say(tins(lead_in: 2))
   pause_after(edit driver, 450ms)
   Chip.report_delay = 400ms
   pause_after(edit driver, time)
@@ -679,7 +616,7 @@ test "late reports from a lead-in move it on, and only a new word brings it back
 
 test "steady announcements don't keep a message with a lead-in from ending" {
   var driver = Driver()
-  id = driver.say(tins())
+  id = driver.say(tins(lead_in: 2))
   run_for(edit driver, 450ms)
   for _ in 0..5 {
     announce(edit driver)
@@ -693,21 +630,21 @@ test "steady announcements don't keep a message with a lead-in from ending" {
 test "a lead-in counts from where late reports get the message to" {
   Chip.report_delay = 200ms
   var driver = Driver()
-  id = driver.say(tins(1))
+  id = driver.say(tins(lead_in: 1))
   run_for(edit driver, 250ms)
   alert = announce(edit driver)
   run_for(edit driver, 2s)
   expect events_of(edit driver)
     == [Event.interrupted(id)]
-      + spoken_words(id, 2)
+      + spoken_words(id, 0, 2)
       + [Event.spoken(alert, 0), :finished(alert), :resumed(id, 1)]
-      + spoken_to_end(id, 1, 9)
+      + spoken_to_end(id, 1, tins_end)
 }
 
 test "a canceled message's count only goes back once it has resumed" {
   has_resumed = each(false, true)
   var driver = Driver()
-  id = driver.say(tins())
+  id = driver.say(tins(lead_in: 2))
   run_for(edit driver, 450ms)
   driver.pause()
   if has_resumed {
@@ -722,7 +659,7 @@ test "a canceled message's count only goes back once it has resumed" {
 
 test "a message that has no room to resume in hasn't gone back" {
   var driver = Driver()
-  id = driver.say(tins())
+  id = driver.say(tins(lead_in: 2))
   run_for(edit driver, 450ms)
   driver.pause()
   run_for(edit driver, 550ms)
@@ -775,7 +712,7 @@ test "a lead-in that reaches into a price repeats all of it, until it's confirme
 test "a moved message has no lead-in until a word has been confirmed since the move" {
   word = each(3, 4)
   var driver = Driver()
-  id = driver.say(tins())
+  id = driver.say(tins(lead_in: 2))
   run_for(edit driver, each(150ms, 450ms, 750ms))
   if each(false, true) { driver.pause() }
   driver.move(id, :to_word(word))
@@ -787,7 +724,7 @@ test "a moved message has no lead-in until a word has been confirmed since the m
 test "a message that's moved before it starts is first heard from there, even if it's interrupted" {
   var driver = Driver()
   driver.pause()
-  id = driver.say(tins())
+  id = driver.say(tins(lead_in: 2))
   driver.move(id, :to_word(4))
   driver.go_on()
   announce(edit driver)
@@ -797,7 +734,7 @@ test "a message that's moved before it starts is first heard from there, even if
 
 test "a message gets its lead-in when another is taken out of the chip" {
   var driver = Driver()
-  driver.say(tins())
+  driver.say(tins(lead_in: 2))
   other = driver.say(message_of("milk"))
   run_for(edit driver, 850ms)
   if each(false, true) { driver.cancel(other) } else { driver.move(other, :by_sections(1)) }
@@ -805,9 +742,9 @@ test "a message gets its lead-in when another is taken out of the chip" {
   expect spelled(Simulation.take_heard()) == "orgaGRENteasINNNsmalTINSmayyCONTnu/mayyCONTnuts"
 }
 
-// Says the product, and forgets what's heard and reported in that time.
+// Says the tins, and forgets what's heard and reported in that time.
 fn hear_tins_for(edit driver: Driver, time: Duration) -> MessageId {
-  id = driver.say(tins(0))
+  id = driver.say(tins(lead_in: 0))
   run_for(edit driver, time)
   _ = (events_of(edit driver), Simulation.take_heard())
   id
@@ -823,7 +760,7 @@ test "a message that had been heard to its end is still moved, counting from its
   expect spelled(Simulation.take_heard()) == tins_sounds[4 * word..]
   expect events_of(edit driver)
     == [Event.interrupted(id), :spoken(id, 8), :moved(id, word), :resumed(id, word)]
-      + spoken_to_end(id, word, 9)
+      + spoken_to_end(id, word, tins_end)
 }
 
 test "a message that had been heard to its end only finishes once it's moved there" {
@@ -869,10 +806,10 @@ test "a quick move comes back from beyond the last section, however far that was
   resumed: List<Event> = if word < 9 { [:resumed(id, word)] } else { [] }
   expect events_of(edit driver)
     == [Event.interrupted(id)]
-      + spoken_words(id, 6)[3..]
+      + spoken_words(id, 3, 6)
       + [Event.moved(id, 9), :moved(id, word)]
       + resumed
-      + spoken_to_end(id, word, 9)
+      + spoken_to_end(id, word, tins_end)
 }
 
 test "a message that was heard after a moved one finishes first, and the moved one is spoken next" {
@@ -914,7 +851,7 @@ test "a new driver drops the reports that an earlier one left unread" {
 test "a new driver stops what an earlier one left in the chip" {
   Chip.report_delay = each(5ms, 200ms)
   var earlier = Driver(), driver = Driver()
-  earlier.say(tins(0))
+  earlier.say(tins(lead_in: 0))
   run_for(edit earlier, 250ms)
   alert = announce(edit driver)
   run_for(edit driver, 2s)
@@ -939,7 +876,7 @@ test "a new driver doesn't speak in an earlier one's voice" {
 test "a new driver's first keypress or pause stops what an earlier one left" {
   Chip.report_delay = each(0ms, 5ms, 200ms)
   var earlier = Driver(), driver = Driver()
-  earlier.say(tins(0))
+  earlier.say(tins(lead_in: 0))
   Simulation.advance(250ms)
   if each(false, true) { driver.silence() } else { driver.pause() }
   Simulation.advance(fade_time)
@@ -954,7 +891,7 @@ test "a new driver's first keypress or pause stops what an earlier one left" {
 test "a new driver that only polls drops what arrives, even an acknowledgment" {
   Chip.report_delay = 200ms
   var earlier = Driver(), driver = Driver()
-  earlier.say(tins(0))
+  earlier.say(tins(lead_in: 0))
   run_for(edit earlier, 150ms)
   earlier.silence()
   run_for(edit driver, 200ms)
@@ -968,7 +905,7 @@ test "a new driver that only polls drops what arrives, even an acknowledgment" {
 
 test "a new driver is the way back from a lost report" {
   var earlier = Driver(), driver = Driver()
-  earlier.say(tins(0))
+  earlier.say(tins(lead_in: 0))
   lost = each(Report.flushed, Report.marker(0))
   if lost is :marker(_) { run_for(edit earlier, 5ms) }
   Simulation.advance(100ms)
@@ -976,10 +913,10 @@ test "a new driver is the way back from a lost report" {
   Simulation.advance(1s)
   _ = Simulation.take_heard()
 
-  id = driver.say(tins(0))
+  id = driver.say(tins(lead_in: 0))
   run_for(edit driver, 1s)
   expect spelled(Simulation.take_heard()) == tins_sounds
-  expect events_of(edit driver) == spoken_to_end(id, 0, 9)
+  expect events_of(edit driver) == spoken_to_end(id, 0, tins_end)
 }
 
 // These sizes are past what 16 bits can count.
@@ -1006,7 +943,7 @@ test "a huge message resumes at the right word, and every word is reported once"
   expect spelled(Simulation.take_heard()) == "abcde".repeat(huge / 5) + "fourt/STOPfourten"
 
   events = events_of(edit driver)
-  expect events[..huge] == List.filled_by(huge, word => Event.spoken(id, word))
+  expect events[..huge] == spoken_words(id, 0, huge)
   expect events[huge..] == [
     :interrupted(id),
     :spoken(alert, 0),
@@ -1084,7 +1021,7 @@ test "a huge lead-in repeats a huge message, and a short one a huge price" {
   run_until_idle(edit driver)
   expect spelled(Simulation.take_heard()) == "{"a".repeat(huge)}t/{"a".repeat(huge)}tea"
   expect events_of(edit driver)
-    == spoken_words(id, huge)
+    == spoken_words(id, 0, huge)
       + [Event.interrupted(id), :resumed(id, 0)]
       + spoken_to_end(id, 0, huge + 1)
 }
