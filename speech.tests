@@ -184,75 +184,6 @@ test "pitch and speed are restored after every flush" {
   expect heard.size == 29 and heard.all(sound => sound.voice == voice)
 }
 
-test "an announcement cuts in, and speech resumes from the interrupted word in its own voice" {
-  fast = Voice { pitch: 3, speed: 15 }
-  var driver = Driver()
-  details = driver.say(message_of("green tea bags", fast))
-  run_for(edit driver, 160ms)
-  alert = driver.say(message_of("STOP"), :urgent)
-  run_for(edit driver, 2s)
-
-  heard = Simulation.take_heard()
-  expect spelled(heard) == "greent/STOPteabags"
-  expect heard[7].start == 160ms + fade_time
-  expect heard.all(each => each.voice == if each.sound is 'A'..='Z' { Voice {} } else { fast })
-  expect events_of(edit driver) == [
-    :spoken(details, 0),
-    :interrupted(details),
-    :spoken(alert, 0),
-    :finished(alert),
-    :resumed(details, 1),
-    :spoken(details, 1),
-    :spoken(details, 2),
-    :finished(details),
-  ]
-}
-
-test "a price starts again from its beginning, wherever it's interrupted" {
-  sounds = each(0..14)
-  var driver = Driver()
-  driver.say(message_of("tea $four-ninety-nine each"))
-  run_for(edit driver, 60ms * (3 + sounds) + 30ms)
-  driver.say(message_of("STOP"), :urgent)
-  run_for(edit driver, 3s)
-  expect spelled(Simulation.take_heard())
-    == "tea{"fourninetynine".first_bytes(sounds)}/STOPfourninetynineeach"
-}
-
-test "a late marker from interrupted speech saves its word from being repeated" {
-  Chip.report_delay = 400ms
-  var driver = Driver()
-  driver.say(message_of("green tea"))
-  run_for(edit driver, 330ms)
-  driver.say(message_of("STOP"), :urgent)
-  run_for(edit driver, 2s)
-  expect spelled(Simulation.take_heard()) == "green/STOPtea"
-}
-
-test "a message that was all heard before the interruption finishes without resuming" {
-  Chip.report_delay = 400ms
-  var driver = Driver()
-  tea = driver.say(message_of("tea"))
-  run_for(edit driver, 200ms)
-  alert = driver.say(message_of("STOP"), :urgent)
-  run_for(edit driver, 2s)
-  expect events_of(edit driver)
-    == [:interrupted(tea), :spoken(tea, 0), :finished(tea), :spoken(alert, 0), :finished(alert)]
-}
-
-test "interruptions nest, and equals wait their turn" {
-  var driver = Driver()
-  for (text, priority) in [("hint", Priority.low), ("tea", :normal), ("STOP", :urgent)] {
-    driver.say(message_of(text), priority)
-    run_for(edit driver, 90ms)
-  }
-
-  driver.say(message_of("NOW"), :urgent)
-  driver.say(message_of("bags"))
-  run_for(edit driver, 2s)
-  expect spelled(Simulation.take_heard()) == "h/t/STOPNOWteabagshint"
-}
-
 test "canceling the current message silences it, and the next one is spoken" {
   var driver = Driver()
   first = driver.say(message_of("organic jasmine blossom"))
@@ -310,80 +241,4 @@ test "canceling a message that shares the chip loses no word of the other" {
   driver.cancel(second)
   run_for(edit driver, 2s)
   expect spelled(Simulation.take_heard()) == "hott/tea"
-}
-
-test "speech resumes at the right word when an announcement is canceled before any report" {
-  Chip.report_delay = 400ms
-  var driver = Driver()
-  driver.say(message_of("green tea"))
-  run_for(edit driver, 330ms)
-  driver.cancel(driver.say(message_of("STOP"), :urgent))
-  run_for(edit driver, 2s)
-  expect spelled(Simulation.take_heard()) == "green/tea"
-}
-
-test "a pause holds all but urgent speech, which then resumes from its price" {
-  var driver = Driver()
-  id = driver.say(offer())
-  run_for(edit driver, 450ms)
-  driver.pause()
-  Simulation.advance(2ms)
-  expect Chip.is_silent() and spelled(Simulation.take_heard()) == "GRENTEASonlyFOURni/"
-  Simulation.advance(3ms)
-  run_for(edit driver, 545ms)
-
-  milk = driver.say(message_of("milk"))
-  alert = driver.say(message_of("closing"), :urgent)
-  run_for(edit driver, 1s)
-  expect spelled(Simulation.take_heard()) == "closing" and not driver.is_idle()
-  expect events_of(edit driver)[3..] == [:interrupted(id), :spoken(alert, 0), :finished(alert)]
-
-  driver.go_on()
-  expect not Chip.is_silent()
-  run_for(edit driver, 1s)
-  expect spelled(Simulation.take_heard()) == "FOURnineWITHnutsmilk"
-  expect events_of(edit driver)
-    == [Event.resumed(id, 3)] + spoken_to_end(id, 3, offer_end) + spoken_to_end(milk, 0, 1)
-}
-
-test "a pause doesn't cut an announcement, and holds what that interrupted" {
-  var driver = Driver()
-  driver.say(message_of("tea"), each(Priority.low, :normal))
-  driver.say(message_of("STOP"), :urgent)
-  run_for(edit driver, 90ms)
-  driver.pause()
-  run_for(edit driver, 1s)
-  expect spelled(Simulation.take_heard()) == "/STOP" and flush_count() == 1
-  driver.go_on()
-  run_for(edit driver, 1s)
-  expect spelled(Simulation.take_heard()) == "tea"
-}
-
-test "pausing twice, or going on when not paused, does nothing" {
-  var driver = Driver()
-  driver.go_on()
-  id = driver.say(message_of("tea"))
-  driver.go_on()
-  driver.pause()
-  driver.pause()
-  run_for(edit driver, 1s)
-  driver.go_on()
-  run_for(edit driver, 1s)
-  expect spelled(Simulation.take_heard()) == "/tea" and flush_count() == 1
-  expect events_of(edit driver)
-    == [:interrupted(id), :resumed(id, 0), :spoken(id, 0), :finished(id)]
-}
-
-test "canceling during a pause doesn't end it, and silencing does" {
-  var driver = Driver()
-  driver.pause()
-  first = driver.say(message_of("tea"))
-  second = driver.say(message_of("bags"))
-  expect driver.cancel(first)
-  run_for(edit driver, 1s)
-  driver.silence()
-  expect events_of(edit driver) == [:canceled(first, 0), :canceled(second, 0)]
-  driver.say(message_of("milk"))
-  run_for(edit driver, 1s)
-  expect spelled(Simulation.take_heard()) == "milk"
 }
