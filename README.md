@@ -108,4 +108,4 @@ These are only tested:
 - That a faulty chip's reports can't make the driver panic, and that a new driver recovers from a lost one.
 - Which other boundaries get a marker, that `:interrupted` and `:resumed` come in turn, and the simulated chip itself.
 
-tests/ runs generated sessions, with moves, pauses, lead-ins, restarts, stalls, slow reports and messages of up to about 600 words, against a plain model of a listener who checks each rule in NOTES.md. speech.tests also has a message, a word, a backlog, a lead-in and a run of quick moves that are each 70,000 long.
+tests/ runs generated sessions, with moves, pauses, lead-ins, restarts, stalls, slow reports and messages of up to about 600 words, against a plain model of a listener who checks each rule in NOTES.md. tests/huge.tests also has a message, a word, a backlog, a lead-in and a run of quick moves that are each 70,000 long.
