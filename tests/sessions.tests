@@ -2,37 +2,16 @@
 // a listener.
 
 import random
-import speech { Driver, LeadIn, Message, MessageId, Move, Priority }
+import speech { Driver, Message, MessageId, Move, Priority }
 import speech/chip { Chip, Report, Sound, Voice, queue_size }
 import speech/simulator { SimulatedChip, Simulation, fade_time }
+import ./generators {
+  Action, Actions, Part, Parts, WordSize, one_section_message, random_action, random_part,
+  random_size, random_voice,
+}
 import ./listener { Listener, Request, Word }
 
-type WordSize = Int where 1 <= it <= queue_size + 4
-type PriceSizes = List<WordSize> where 1 <= it.size <= 3
-type Part = word(WordSize) | price(PriceSizes) | voice(Voice) | section | lead_in(LeadIn)
-type Parts = List<Part> where it.size <= 12
-type SectionCount = Int where -4 <= it <= 4
 type CallMicros = Int where 0 <= it <= 500
-
-// The numbers of `poll`, `stall`, `wait` and `slow_reports` are times, in units of 4 ms. That of
-// `say_long` is a seed. After `wait`, the next call finds a chip that has moved on since its last
-// poll. The first number of `cancel` or a move picks its message.
-type Action =
-  | say(Priority, Parts)
-  | say_long(Priority, u8)
-  | silence
-  | cancel(u8)
-  | move_by(u8, SectionCount)
-  | move_to(u8, u16)
-  | pause
-  | go_on
-  | poll(u8)
-  | stall(u8)
-  | wait(u8)
-  | slow_reports(u8)
-  | restart
-
-type Actions = List<Action> where it.size <= 30
 
 type Session { chip: SimulatedChip, call_time: Duration, driver: Driver, listener: Listener }
 
@@ -256,43 +235,6 @@ test "any session keeps the rules" (delay: u8, call: CallMicros, actions: Action
   session.finish()
 }
 
-fn random_size(edit rng: random.Rng) -> WordSize {
-  longest = if rng.chance(0.1) { queue_size + 4 } else { 4 }
-  rng.between(1, longest)
-}
-
-fn random_voice(edit rng: random.Rng) -> Voice {
-  Voice { pitch: u8(rng.below(16)), speed: u8(rng.between(8, 15)) }
-}
-
-fn random_part(edit rng: random.Rng) -> Part {
-  if rng.chance(0.1) { return :lead_in(rng.below(5)) }
-  match rng.below(7) {
-    0 => :voice(random_voice(edit rng))
-    1 => :price(List.filled_by(rng.between(1, 3), _ => random_size(edit rng)))
-    2 => :section
-    else => :word(random_size(edit rng))
-  }
-}
-
-fn random_action(edit rng: random.Rng) -> Action {
-  match rng.below(28) {
-    0..=4 =>
-      :say(Priority.all[rng.below(3)], List.filled_by(rng.below(11), _ => random_part(edit rng)))
-    5 => :silence
-    6 | 7 => :cancel(u8(rng.below(256)))
-    8 => :stall(u8(rng.below(256)))
-    9 => :slow_reports(u8(if rng.chance(0.5) { rng.below(256) } else { 0 }))
-    10..=12 => :wait(u8(rng.below(if rng.chance(0.5) { 256 } else { 20 })))
-    13 => :pause
-    14 | 15 => :go_on
-    16..=18 => :move_by(u8(rng.below(256)), rng.between(-2, 2))
-    19 | 20 => :move_to(u8(rng.below(256)), u16(rng.below(1000)))
-    21 => :restart
-    else => :poll(u8(rng.below(100)))
-  }
-}
-
 // Generated lists are short, and these go on long enough for every marker to be reused many times.
 test "a long session of constant interruptions keeps the rules" {
   var rng = random.new(u64(each(0..12)))
@@ -436,22 +378,6 @@ test "a move counts from the section that was sounding, however late the reports
   }
 }
 
-// The message is one section, since another might wait for a marker.
-fn message_of(parts: [Part], sounds_of: fn(WordSize) -> List<Sound>) -> Message {
-  var message = Message()
-  for part in parts {
-    match part {
-      :section => {}
-      :lead_in(count) => message.lead_in = count
-      :voice(voice) => message.voice = voice
-      :word(size) => message.add_word(sounds_of(size))
-      :price(sizes) => message.add_price(sizes.map(sounds_of).map(sounds => sounds[..]))
-    }
-  }
-
-  message
-}
-
 // A word that nearly fills the queue can't be written until the entries ahead of it have gone, and
 // may then start one poll late. The next test has those sizes.
 fn sounds_that_fit(size: WordSize) -> List<Sound> {
@@ -461,7 +387,7 @@ fn sounds_that_fit(size: WordSize) -> List<Sound> {
 test "a caller that polls on time hears no gap" (parts: Parts, delay: u8) {
   var driver = Driver()
   with Chip, Simulation = SimulatedChip(4ms * Int(delay)) {
-    driver.say(message_of(parts, sounds_that_fit))
+    driver.say(one_section_message(parts, sounds_that_fit))
     while not driver.is_idle() {
       Simulation.advance(23ms)
       driver.poll()
@@ -486,7 +412,7 @@ test "no call leaves the chip silent partway through a message" (seed: u64) {
   var rng = random.new(seed), driver = Driver(), chip = SimulatedChip(1ms * rng.below(400))
   parts = List.filled_by(rng.below(44), _ => tight_part(edit rng))
   with Chip = edit chip {
-    driver.say(message_of(parts, size => List.filled(size, u8(1))))
+    driver.say(one_section_message(parts, size => List.filled(size, u8(1))))
   }
 
   var has_fallen_silent = false
@@ -504,7 +430,7 @@ test "no call leaves the chip silent partway through a message" (seed: u64) {
 test "a message ends if each resumption gets a word confirmed, whatever its lead-in" (seed: u64) {
   var rng = random.new(seed), driver = Driver()
   parts = List.filled_by(20, _ => random_part(edit rng)) + [Part.lead_in(rng.below(25))]
-  message = message_of(parts, size => List.filled(size, u8(1)))
+  message = one_section_message(parts, size => List.filled(size, u8(1)))
   var interruptions_left = message.word_count() * message.word_count()
   with Chip, Simulation = SimulatedChip(1ms * rng.below(100)) {
     id = driver.say(message)
@@ -523,7 +449,7 @@ test "a message ends if each resumption gets a word confirmed, whatever its lead
       interruptions_left -= 1
       is_interrupted = true
       if rng.chance(0.5) {
-        driver.say(message_of([:word(1)], sounds_that_fit), :urgent)
+        driver.say(one_section_message([:word(1)], sounds_that_fit), :urgent)
       } else {
         driver.pause()
         driver.go_on()
