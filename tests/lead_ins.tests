@@ -1,8 +1,10 @@
 // Going back a few words on resuming.
 
+import random
 import speech { Driver, Event, Message }
 import speech/chip { Chip, Voice }
 import speech/simulator { SimulatedChip, Simulation }
+import ./generators { Part, one_section_message, random_part }
 import ./helpers {
   announce, events_of, message_of, run_for, skimming, spelled, spoken_to_end, spoken_words, tins,
   tins_end, tins_sounds,
@@ -198,4 +200,36 @@ test "a message gets its lead-in when another is taken out of the chip" {
   if each(false, true) { driver.cancel(other) } else { driver.move(other, :by_sections(1)) }
   run_for(edit driver, 1s)
   expect spelled(Simulation.take_heard()) == "orgaGRENteasINNNsmalTINSmayyCONTnu/mayyCONTnuts"
+}
+
+// At worst it repeats every earlier word, one at a time, for each new one.
+test "a message ends if each resumption gets a word confirmed, whatever its lead-in" (seed: u64) {
+  var rng = random.new(seed), driver = Driver()
+  parts = List.filled_by(20, _ => random_part(edit rng)) + [Part.lead_in(rng.below(25))]
+  message = one_section_message(parts, size => List.filled(size, u8(1)))
+  var interruptions_left = message.word_count() * message.word_count()
+  with Chip, Simulation = SimulatedChip(1ms * rng.below(100)) {
+    id = driver.say(message)
+    var is_interrupted = false
+    while not driver.is_idle() {
+      Simulation.advance(1ms * rng.between(1, 25))
+      driver.poll()
+      var has_new_report = false
+      while driver.next_event() is some(event) {
+        if event is :resumed(_, _) { is_interrupted = false }
+        if event is :spoken(subject, _) and subject == id { has_new_report = not is_interrupted }
+      }
+
+      if not has_new_report { continue }
+      expect interruptions_left > 0
+      interruptions_left -= 1
+      is_interrupted = true
+      if rng.chance(0.5) {
+        driver.say(message_of("a"), :urgent)
+      } else {
+        driver.pause()
+        driver.go_on()
+      }
+    }
+  }
 }

@@ -1,8 +1,10 @@
 // Moving a message to a section or a word.
 
-import speech { Driver, Event, MessageId, Move }
-import speech/chip { Chip }
-import speech/simulator { SimulatedChip, Simulation }
+import random
+import speech { Driver, Event, Message, MessageId, Move }
+import speech/chip { Chip, Voice }
+import speech/simulator { SimulatedChip, Simulation, fade_time }
+import ./generators { random_size }
 import ./helpers {
   events_of, flush_count, has_no_gap, message_of, offer, offer_end, run_for, skimming, spelled,
   spoken_to_end, spoken_words, tins, tins_end, tins_sounds,
@@ -260,4 +262,38 @@ test "a message that was heard after a moved one finishes first, and the moved o
       + [Event.moved(tea, 0), :resumed(tea, 0), :resumed(eggs, 0)]
       + spoken_to_end(tea, 0, 1)
       + spoken_to_end(eggs, 0, 1)
+}
+
+// A session's listener can't place a sound that's cut off. So this has a single move, and the
+// number of each sound's section as its code.
+test "a move counts from the section that was sounding, however late the reports are" (seed: u64) {
+  var rng = random.new(seed), message = Message(Voice { speed: 15 })
+  for section in 0..20 {
+    message.begin_section()
+    for _ in 0..rng.between(1, 3) {
+      sounds = List.filled(random_size(edit rng), u8(section))
+      if rng.chance(0.3) { message.add_price([sounds, sounds]) } else { message.add_word(sounds) }
+    }
+  }
+
+  with Chip, Simulation = SimulatedChip(1ms * rng.below(1000)) {
+    var driver = Driver()
+    id = driver.say(message)
+    for _ in 0..rng.below(200) {
+      Simulation.advance(1ms * rng.between(1, 25))
+      driver.poll()
+    }
+
+    count = rng.between(-2, 2)
+    driver.move(id, :by_sections(count))
+    Simulation.advance(fade_time)
+    if Simulation.take_heard().last() is some(cut) and cut.is_cut {
+      Simulation.advance(1s)
+      driver.poll()
+      Simulation.advance(1s)
+      section = max(Int(cut.sound) + count, 0)
+      expect Simulation.take_heard().first()?.sound
+        == if section < 20 { some(u8(section)) } else { none }
+    }
+  }
 }

@@ -3,12 +3,9 @@
 
 import random
 import speech { Driver, Message, MessageId, Move, Priority }
-import speech/chip { Chip, Report, Sound, Voice, queue_size }
+import speech/chip { Chip, Report, Sound, queue_size }
 import speech/simulator { SimulatedChip, Simulation, fade_time }
-import ./generators {
-  Action, Actions, Part, Parts, WordSize, one_section_message, random_action, random_part,
-  random_size, random_voice,
-}
+import ./generators { Action, Actions, Part, random_action, random_part }
 import ./listener { Listener, Request, Word }
 
 type CallMicros = Int where 0 <= it <= 500
@@ -342,118 +339,4 @@ test "every accepted move is made, however much had been heard" (seed: u64) {
   }
 
   session.finish()
-}
-
-// The listener can't place a sound that's cut off, so this has a single move, and the number of
-// each sound's section as its code.
-test "a move counts from the section that was sounding, however late the reports are" (seed: u64) {
-  var rng = random.new(seed), message = Message(Voice { speed: 15 })
-  for section in 0..20 {
-    message.begin_section()
-    for _ in 0..rng.between(1, 3) {
-      sounds = List.filled(random_size(edit rng), u8(section))
-      if rng.chance(0.3) { message.add_price([sounds, sounds]) } else { message.add_word(sounds) }
-    }
-  }
-
-  with Chip, Simulation = SimulatedChip(1ms * rng.below(1000)) {
-    var driver = Driver()
-    id = driver.say(message)
-    for _ in 0..rng.below(200) {
-      Simulation.advance(1ms * rng.between(1, 25))
-      driver.poll()
-    }
-
-    count = rng.between(-2, 2)
-    driver.move(id, :by_sections(count))
-    Simulation.advance(fade_time)
-    if Simulation.take_heard().last() is some(cut) and cut.is_cut {
-      Simulation.advance(1s)
-      driver.poll()
-      Simulation.advance(1s)
-      section = max(Int(cut.sound) + count, 0)
-      expect Simulation.take_heard().first()?.sound
-        == if section < 20 { some(u8(section)) } else { none }
-    }
-  }
-}
-
-// A word that nearly fills the queue can't be written until the entries ahead of it have gone, and
-// may then start one poll late. The next test has those sizes.
-fn sounds_that_fit(size: WordSize) -> List<Sound> {
-  List.filled(if queue_size - 3 < size <= queue_size { queue_size - 3 } else { size }, u8(1))
-}
-
-test "a caller that polls on time hears no gap" (parts: Parts, delay: u8) {
-  var driver = Driver()
-  with Chip, Simulation = SimulatedChip(4ms * Int(delay)) {
-    driver.say(one_section_message(parts, sounds_that_fit))
-    while not driver.is_idle() {
-      Simulation.advance(23ms)
-      driver.poll()
-    }
-
-    heard = Simulation.take_heard()
-    for at in 1..heard.size { expect heard[at].start == heard[at - 1].end }
-  }
-}
-
-// Changes of voice, and words of about the queue's size, are what compete for its room.
-fn tight_part(edit rng: random.Rng) -> Part {
-  match rng.below(4) {
-    0 => :voice(random_voice(edit rng))
-    1 => :word(rng.between(queue_size - 3, queue_size + 1))
-    else => random_part(edit rng)
-  }
-}
-
-// So no pause outlasts the next poll, whatever the words' sizes and however late that poll is.
-test "no call leaves the chip silent partway through a message" (seed: u64) {
-  var rng = random.new(seed), driver = Driver(), chip = SimulatedChip(1ms * rng.below(400))
-  parts = List.filled_by(rng.below(44), _ => tight_part(edit rng))
-  with Chip = edit chip {
-    driver.say(one_section_message(parts, size => List.filled(size, u8(1))))
-  }
-
-  var has_fallen_silent = false
-  while not driver.is_idle() {
-    if chip.is_silent() { has_fallen_silent = true }
-    with Chip, Simulation = edit chip {
-      Simulation.advance(1ms * rng.between(1, if rng.chance(0.1) { 1000 } else { 25 }))
-      expect Simulation.take_heard().is_empty() or not has_fallen_silent
-      driver.poll()
-    }
-  }
-}
-
-// At worst it repeats every earlier word, one at a time, for each new one.
-test "a message ends if each resumption gets a word confirmed, whatever its lead-in" (seed: u64) {
-  var rng = random.new(seed), driver = Driver()
-  parts = List.filled_by(20, _ => random_part(edit rng)) + [Part.lead_in(rng.below(25))]
-  message = one_section_message(parts, size => List.filled(size, u8(1)))
-  var interruptions_left = message.word_count() * message.word_count()
-  with Chip, Simulation = SimulatedChip(1ms * rng.below(100)) {
-    id = driver.say(message)
-    var is_interrupted = false
-    while not driver.is_idle() {
-      Simulation.advance(1ms * rng.between(1, 25))
-      driver.poll()
-      var has_new_report = false
-      while driver.next_event() is some(event) {
-        if event is :resumed(_, _) { is_interrupted = false }
-        if event is :spoken(subject, _) and subject == id { has_new_report = not is_interrupted }
-      }
-
-      if not has_new_report { continue }
-      expect interruptions_left > 0
-      interruptions_left -= 1
-      is_interrupted = true
-      if rng.chance(0.5) {
-        driver.say(one_section_message([:word(1)], sounds_that_fit), :urgent)
-      } else {
-        driver.pause()
-        driver.go_on()
-      }
-    }
-  }
 }

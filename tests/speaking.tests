@@ -1,11 +1,28 @@
 // Keeping the chip fed and reading its reports, when nothing interrupts the voice.
 
+import random
 import speech { Driver, Message, UnexpectedReport }
-import speech/chip { Chip, Voice, queue_size }
+import speech/chip { Chip, Sound, Voice, queue_size }
 import speech/simulator { SimulatedChip, Simulation }
+import ./generators { Part, Parts, WordSize, one_section_message, random_part, random_voice }
 import ./helpers { events_of, has_no_gap, message_of, run_for, spelled }
 
 with Chip, Simulation = SimulatedChip()
+
+// A word that nearly fills the queue can't be written until the entries ahead of it have gone, and
+// may then start one poll late. `tight_part` has those sizes.
+fn sounds_that_fit(size: WordSize) -> List<Sound> {
+  List.filled(if queue_size - 3 < size <= queue_size { queue_size - 3 } else { size }, u8(1))
+}
+
+// Changes of voice, and words of about the queue's size, are what compete for its room.
+fn tight_part(edit rng: random.Rng) -> Part {
+  match rng.below(4) {
+    0 => :voice(random_voice(edit rng))
+    1 => :word(rng.between(queue_size - 3, queue_size + 1))
+    else => random_part(edit rng)
+  }
+}
 
 test "messages are spoken in order, with no gaps, and each word is reported" {
   var driver = Driver()
@@ -146,4 +163,37 @@ test "a burst of stray reports doesn't break a word" {
   run_for(edit driver, 1s)
   heard = Simulation.take_heard()
   expect spelled(heard) == word and has_no_gap(heard)
+}
+
+test "a caller that polls on time hears no gap" (parts: Parts, delay: u8) {
+  var driver = Driver()
+  with Chip, Simulation = SimulatedChip(4ms * Int(delay)) {
+    driver.say(one_section_message(parts, sounds_that_fit))
+    while not driver.is_idle() {
+      Simulation.advance(23ms)
+      driver.poll()
+    }
+
+    heard = Simulation.take_heard()
+    for at in 1..heard.size { expect heard[at].start == heard[at - 1].end }
+  }
+}
+
+// So no pause outlasts the next poll, whatever the words' sizes and however late that poll is.
+test "no call leaves the chip silent partway through a message" (seed: u64) {
+  var rng = random.new(seed), driver = Driver(), chip = SimulatedChip(1ms * rng.below(400))
+  parts = List.filled_by(rng.below(44), _ => tight_part(edit rng))
+  with Chip = edit chip {
+    driver.say(one_section_message(parts, size => List.filled(size, u8(1))))
+  }
+
+  var has_fallen_silent = false
+  while not driver.is_idle() {
+    if chip.is_silent() { has_fallen_silent = true }
+    with Chip, Simulation = edit chip {
+      Simulation.advance(1ms * rng.between(1, if rng.chance(0.1) { 1000 } else { 25 }))
+      expect Simulation.take_heard().is_empty() or not has_fallen_silent
+      driver.poll()
+    }
+  }
 }
