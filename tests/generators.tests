@@ -11,6 +11,14 @@ pub type Part = word(WordSize) | price(PriceSizes) | voice(Voice) | section | le
 pub type Parts = List<Part> where it.size <= 12
 pub type SectionCount = Int where -4 <= it <= 4
 
+// A part whose words have been given their sounds.
+pub type SoundedPart =
+  | word(List<Sound>)
+  | price(List<List<Sound>>)
+  | voice(Voice)
+  | section
+  | lead_in(LeadIn)
+
 // The numbers of `poll`, `stall`, `wait` and `slow_reports` are times, in units of 4 ms. That of
 // `say_long` is a seed. After `wait`, the next call finds a chip that has moved on since its last
 // poll. The first number of `cancel` or a move picks its message.
@@ -68,18 +76,34 @@ pub fn random_action(edit rng: random.Rng) -> Action {
   }
 }
 
-// Leaves out the sections, since each of those might wait for a marker.
-pub fn one_section_message(parts: [Part], sounds_of: fn(WordSize) -> List<Sound>) -> Message {
+pub fn with_sounds(part: Part, sounds_of: fn(WordSize) -> List<Sound>) -> SoundedPart {
+  match part {
+    :word(size) => :word(sounds_of(size))
+    :price(sizes) => :price(sizes.map(sounds_of))
+    :voice(voice) => :voice(voice)
+    :section => :section
+    :lead_in(count) => :lead_in(count)
+  }
+}
+
+pub fn build_message(parts: [SoundedPart]) -> Message {
   var message = Message()
   for part in parts {
     match part {
-      :section => {}
-      :lead_in(count) => message.lead_in = count
+      :word(sounds) => message.add_word(sounds)
+      :price(words) => message.add_price(words.map(sounds => sounds[..]))
       :voice(voice) => message.voice = voice
-      :word(size) => message.add_word(sounds_of(size))
-      :price(sizes) => message.add_price(sizes.map(sounds_of).map(sounds => sounds[..]))
+      :section => message.begin_section()
+      :lead_in(count) => message.lead_in = count
     }
   }
 
   message
+}
+
+// Leaves out the sections, since each of those might wait for a marker.
+pub fn one_section_message(parts: [Part], sounds_of: fn(WordSize) -> List<Sound>) -> Message {
+  build_message(
+    parts.filter(part => part is not :section).map(part => with_sounds(part, sounds_of))
+  )
 }

@@ -2,10 +2,10 @@
 // told to the listener, who is then given all that was heard and reported.
 
 import random
-import speech { Driver, Message, MessageId, Move, Priority }
-import speech/chip { Chip, Report, Sound, queue_size }
+import speech { Driver, MessageId, Move, Priority }
+import speech/chip { Chip, Report, Sound, Voice, queue_size }
 import speech/simulator { SimulatedChip, Simulation, fade_time }
-import ./generators { Action, Part, random_part }
+import ./generators { Action, Part, SoundedPart, build_message, random_part, with_sounds }
 import ./listener { Listener, Request, Word }
 
 pub type Session {
@@ -80,66 +80,77 @@ fn Session.expect_takeover(edit self) -> ignorable Duration {
   deadline - @chip.now
 }
 
-fn take_codes(edit codes: List<Sound>, count: Size) -> List<Sound> {
-  codes.split_off(codes.size - count)
-}
-
-pub fn Session.say(edit self, priority: Priority, parts: [Part]) {
-  @say_in(@listener.unused_codes(@chip.now), priority, parts)
-}
-
 // Each sound takes one of the codes, and parts are left out once those have run short.
-fn Session.say_in(edit self, take codes: List<Sound>, priority: Priority, parts: [Part]) {
-  var message = Message(), words = List<Word>(), section = 0
+fn with_codes(parts: [Part], take codes: List<Sound>) -> List<SoundedPart> {
+  var sounded = List<SoundedPart>()
   for part in parts {
-    match part {
-      :section => {
-        message.begin_section()
-        if words.last() is some(last) { section = last.section + 1 }
-      }
-      :voice(voice) => message.voice = voice
-      :lead_in(count) => message.lead_in = count
-      :word(size) => if size <= codes.size {
-        sounds = take_codes(edit codes, size)
-        message.add_word(sounds)
-        words.push(Word { sounds, voice: message.voice, continues_price: false, section })
-      }
-      :price(sizes) => if sizes.sum() <= codes.size {
-        price = sizes.map(size => take_codes(edit codes, size))
-        message.add_price(price.map(sounds => sounds[..]))
-        for at, sounds in price {
-          words.push(Word { sounds, voice: message.voice, continues_price: at > 0, section })
-        }
-      }
+    needed = match part {
+      :word(size) => size
+      :price(sizes) => sizes.sum()
+      :voice(_) | :section | :lead_in(_) => 0
+    }
+
+    if needed <= codes.size {
+      sounded.push(with_sounds(part, size => codes.split_off(codes.size - size)))
     }
   }
 
-  // If nothing is ahead of it, and its first word fits beside two settings, it starts at once.
+  sounded
+}
+
+// Works out what the listener should hear, without looking at a Message.
+fn expected_words(parts: [SoundedPart]) -> List<Word> {
+  var words = List<Word>(), voice = Voice {}, section = 0
+  for part in parts {
+    match part {
+      :word(sounds) => words.push(Word { sounds, voice, continues_price: false, section })
+      :price(price) => for at, sounds in price {
+        words.push(Word { sounds, voice, continues_price: at > 0, section })
+      }
+      :voice(next) => voice = next
+      :section => if words.last() is some(last) { section = last.section + 1 }
+      :lead_in(_) => {}
+    }
+  }
+
+  words
+}
+
+// Returns when a message that's said now has to be heard, if nothing is ahead of it and its first
+// word fits beside two settings. `takeover` is the time that's allowed for taking the chip over.
+fn Session.start_deadline(
+  self,
+  priority: Priority,
+  words: [Word],
+  takeover: Duration,
+) -> Duration? {
   starts_now = @listener.unended().all(other => Int(other.priority) < Int(priority))
     and not @listener.is_holding(priority)
     and words.first() is some(first)
     and first.sounds.size <= queue_size - 2
-  takeover = if words.is_empty() { 0ms } else { @expect_takeover() }
-  starts_by = if starts_now {
-    some(@chip.now + takeover + fade_time + @call_time * 5)
-  } else {
-    none
-  }
+  if starts_now { @chip.now + takeover + fade_time + @call_time * 5 } else { none }
+}
 
-  used = Set.of(words.flat_map(word => word.sounds))
-  lead_in = message.lead_in
+fn Session.say_sounded(edit self, priority: Priority, parts: [SoundedPart]) {
+  (message, words) = (build_message(parts), expected_words(parts))
+  takeover = if words.is_empty() { 0ms } else { @expect_takeover() }
+  starts_by = @start_deadline(priority, words, takeover)
   id = with Chip = edit @chip { @driver.say(message, priority) }
   @listener.requests.push(Request {
     id,
     priority,
     words,
-    lead_in,
-    codes: used,
+    lead_in: message.lead_in,
+    codes: Set.of(words.flat_map(word => word.sounds)),
     due_at: @chip.now,
     starts_by,
   })
 
   expect @observe().is_empty()
+}
+
+pub fn Session.say(edit self, priority: Priority, parts: [Part]) {
+  @say_sounded(priority, with_codes(parts, @listener.unused_codes(@chip.now)))
 }
 
 // Says a message of about 600 words, in a few codes that are repeated at random.
@@ -148,7 +159,7 @@ pub fn Session.say_long(edit self, priority: Priority, seed: u8) {
   palette.truncate(32)
   if palette.is_empty() { return }
   codes = List.filled_by(4000, _ => palette[rng.below(palette.size)])
-  @say_in(codes, priority, List.filled_by(700, _ => random_part(edit rng)))
+  @say_sounded(priority, with_codes(List.filled_by(700, _ => random_part(edit rng)), codes))
 }
 
 pub fn Session.long_count(self) -> Size {
