@@ -3,7 +3,7 @@
 import speech { Driver }
 import speech/chip { Chip, Voice, marker_count }
 import speech/simulator { SimulatedChip, Simulation, fade_time }
-import ./helpers { events_of, message_of, run_for, spelled }
+import ./helpers { announce, events_of, message_of, run_for, skimming, spelled, tins }
 
 with Chip, Simulation = SimulatedChip()
 
@@ -19,6 +19,24 @@ test "silence stops the voice within the chip's fade, and cancels everything" {
   run_for(edit driver, 2s)
   expect spelled(Simulation.take_heard()) == "green/"
   expect events_of(edit driver) == [:spoken(first, 0), :canceled(first, 1), :canceled(second, 0)]
+}
+
+test "silence cancels every priority, the most urgent first" {
+  var driver = Driver()
+  hint = driver.say(message_of("hint", skimming), :low)
+  run_for(edit driver, 50ms)
+  id = driver.say(tins(lead_in: 0))
+  run_for(edit driver, 250ms)
+  alert = announce(edit driver)
+  run_for(edit driver, 50ms)
+  _ = events_of(edit driver)
+  driver.silence()
+  Simulation.advance(2ms)
+  expect Chip.is_silent() and spelled(Simulation.take_heard()).ends_with("/S/")
+
+  run_for(edit driver, 2s)
+  expect Simulation.take_heard().is_empty()
+  expect events_of(edit driver) == [:canceled(alert, 0), :canceled(id, 2), :canceled(hint, 0)]
 }
 
 test "a late marker from canceled speech doesn't advance a newer message" {

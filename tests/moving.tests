@@ -6,8 +6,8 @@ import speech/chip { Chip, Voice }
 import speech/simulator { SimulatedChip, Simulation, fade_time }
 import ./generators { random_size }
 import ./helpers {
-  events_of, flush_count, has_no_gap, message_of, offer, offer_end, run_for, skimming, spelled,
-  spoken_to_end, spoken_words, tins, tins_end, tins_sounds,
+  announce, events_of, flush_count, has_no_gap, message_of, offer, offer_end, run_for, skimming,
+  spelled, spoken_to_end, spoken_words, tins, tins_end, tins_sounds,
 }
 
 with Chip, Simulation = SimulatedChip()
@@ -217,6 +217,43 @@ test "a message that's waiting at its end for a move can be canceled" {
   run_for(edit driver, 2s)
   expect events_of(edit driver) == [:interrupted(id), :spoken(id, 8), :canceled(id, 9)]
   expect Simulation.take_heard().is_empty()
+}
+
+test "an announcement doesn't wait for a message that's at its end with a move to make" {
+  Chip.report_delay = 200ms
+  var driver = Driver()
+  id = hear_tins_for(edit driver, 1s)
+  expect driver.move(id, :by_sections(0))
+  run_for(edit driver, 50ms)
+  alert = announce(edit driver)
+  run_for(edit driver, 2s)
+  heard = Simulation.take_heard()
+  expect spelled(heard) == "SHUTmayyCONTnuts"
+    and heard[0].start == 1050ms
+    and heard[4].start == 1350ms
+  expect events_of(edit driver)
+    == [Event.interrupted(id), :spoken(id, 8), :moved(id, 6)]
+      + spoken_to_end(alert, 0, 1)
+      + [Event.resumed(id, 6)]
+      + spoken_to_end(id, 6, tins_end)
+}
+
+test "a pause holds a message that's moved back from its end" {
+  Chip.report_delay = 200ms
+  var driver = Driver()
+  id = hear_tins_for(edit driver, 1s)
+  expect driver.move(id, :by_sections(-1))
+  driver.pause()
+  run_for(edit driver, 1s)
+  expect events_of(edit driver) == [:interrupted(id), :spoken(id, 8), :moved(id, 0)]
+  expect Simulation.take_heard().is_empty() and not driver.is_idle()
+
+  driver.go_on()
+  run_for(edit driver, 1095ms)
+  expect events_of(edit driver) == [Event.resumed(id, 0)] + spoken_words(id, 0, 8)
+  run_for(edit driver, 5ms)
+  expect events_of(edit driver) == spoken_to_end(id, 8, tins_end)
+  expect spelled(Simulation.take_heard()) == tins_sounds
 }
 
 test "a quick move comes back from beyond the last section, however far that was" {

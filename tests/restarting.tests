@@ -1,11 +1,11 @@
 // A new driver that takes over the chip from an earlier one.
 
-import speech { Driver }
+import speech { Driver, Message }
 import speech/chip { Chip, Report, Voice }
 import speech/simulator { SimulatedChip, Simulation, fade_time }
 import ./helpers {
-  announce, events_of, message_of, run_for, skimming, spelled, spoken_to_end, tins, tins_end,
-  tins_sounds,
+  announce, events_of, flush_count, message_of, run_for, skimming, spelled, spoken_to_end, tins,
+  tins_end, tins_sounds,
 }
 
 with Chip, Simulation = SimulatedChip()
@@ -81,6 +81,32 @@ test "a new driver that only polls drops what arrives, even an acknowledgment" {
   expect driver.next_event() is none
   run_for(edit driver, 5ms)
   expect events_of(edit driver) == spoken_to_end(alert, 0, 1)
+}
+
+test "a new driver that's given no words lets the old speech run on" {
+  var earlier = Driver(), driver = Driver()
+  earlier.say(tins(lead_in: 0))
+  run_for(edit earlier, 250ms)
+  id = driver.say(Message())
+  expect events_of(edit driver) == [:finished(id)]
+  run_for(edit driver, 2s)
+  heard = Simulation.take_heard()
+  expect spelled(heard) == "orgaGRENteasINNNsmalTINS" and heard.last()?.end == 600ms
+  expect driver.next_event() is none and flush_count() == 0
+}
+
+test "a new driver isn't paused, and an earlier one's id may name its message" {
+  var earlier = Driver(), driver = Driver()
+  kept = earlier.say(tins(lead_in: 0))
+  run_for(edit earlier, 250ms)
+  earlier.pause()
+  run_for(edit earlier, 250ms)
+  _ = Simulation.take_heard()
+
+  milk = driver.say(message_of("milk", skimming))
+  run_for(edit driver, 50ms)
+  expect milk == kept and Simulation.take_heard().first()?.start == 500ms
+  expect driver.cancel(kept) and events_of(edit driver) == [:canceled(milk, 0)]
 }
 
 test "a new driver is the way back from a lost report" {

@@ -1,11 +1,14 @@
 // Keeping the chip fed and reading its reports, when nothing interrupts the voice.
 
 import random
-import speech { Driver, Message, UnexpectedReport }
+import speech { Driver, Event, Message, UnexpectedReport }
 import speech/chip { Chip, Sound, Voice, queue_size }
 import speech/simulator { SimulatedChip, Simulation }
 import ./generators { Part, Parts, WordSize, one_section_message, random_part, random_voice }
-import ./helpers { events_of, has_no_gap, message_of, run_for, spelled }
+import ./helpers {
+  events_of, has_no_gap, message_of, run_for, skimming, spelled, spoken_to_end, spoken_words, tins,
+  tins_end, tins_sounds,
+}
 
 with Chip, Simulation = SimulatedChip()
 
@@ -100,6 +103,23 @@ test "if polling stops, speech stops between words" {
   expect spelled(Simulation.take_heard()) == "organicjasmine"
 }
 
+test "if polling stops in a word that's longer than the queue, the rest is heard once" {
+  word = "abcdefghijklmnopqrstuvwxyzABCDEFGHIJKLMN"
+  var driver = Driver()
+  id = driver.say(message_of(word, skimming))
+  Simulation.advance(2s)
+  early = Simulation.take_heard()
+  expect Chip.is_silent() and 0 < early.size < word.size
+
+  driver.poll()
+  run_for(edit driver, 575ms)
+  expect driver.next_event() is none
+  run_for(edit driver, 5ms)
+  expect events_of(edit driver) == spoken_to_end(id, 0, 1)
+  rest = Simulation.take_heard()
+  expect spelled(early + rest) == word and rest[0].start == 2s and has_no_gap(rest)
+}
+
 test "a word of any length is spoken in one piece" {
   word = "x".repeat(each(queue_size - 1, queue_size, queue_size + 1, 100))
   var driver = Driver()
@@ -134,6 +154,24 @@ test "an empty message finishes at once" {
   var driver = Driver()
   id = driver.say(Message())
   expect events_of(edit driver) == [:finished(id)] and driver.is_idle()
+}
+
+test "an empty message interrupts nothing, and isn't held by a pause" {
+  var driver = Driver()
+  id = driver.say(tins(lead_in: 0))
+  run_for(edit driver, 250ms)
+  urgent = driver.say(Message(), :urgent)
+  expect events_of(edit driver) == spoken_words(id, 0, 2) + [Event.finished(urgent)]
+  run_for(edit driver, 650ms)
+  expect events_of(edit driver) == spoken_words(id, 2, 8)
+  run_for(edit driver, 5ms)
+  expect events_of(edit driver) == spoken_to_end(id, 8, tins_end)
+  heard = Simulation.take_heard()
+  expect spelled(heard) == tins_sounds and has_no_gap(heard)
+
+  driver.pause()
+  normal = driver.say(Message())
+  expect events_of(edit driver) == [:finished(normal)] and driver.is_idle()
 }
 
 test "a stray report is a failure, and advances nothing" {
