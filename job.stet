@@ -3,6 +3,7 @@
 import ./feed { Cursor }
 import ./markers { Era, Mark, Markers }
 import ./message { Message, MessageId, Move, sounds_in }
+import ./place { Place, Repeat }
 
 internal type Stage =
   | waiting
@@ -14,40 +15,39 @@ internal type Stage =
 internal unique type Job {
   internal readonly id: MessageId,
   internal readonly message: Message,
-  // The word that it has got to, which is the next one to be reported.
-  internal readonly position: Size = 0,
-  // The furthest word that markers have got it to, or none if none has arrived since its start or
-  // its latest move. It's ahead of the position while a lead-in is being repeated.
-  internal readonly furthest: Size? = none,
-  // Whether a new word has been confirmed since it last resumed or was moved.
-  internal readonly is_lead_in_due: Bool = false,
+  internal readonly place: Place = :chosen(0),
   internal readonly stage: Stage = :waiting,
   // The moves that have been accepted but not yet made, oldest first.
   internal readonly moves: List<Move> = [],
 }
-  claim @message.can_start_at(@position)
-  claim if @furthest is some(word) { 0 < word and @position <= word <= @message.words.size }
+  claim @message.can_start_at(@position())
+  claim @position() <= @place.furthest() <= @message.words.size
+  claim @place is :chosen(_) or @place.furthest() > 0
   // Resuming skips nothing, stays in its section, and only goes back if there's a lead-in.
-  claim @resume_point() <= @position
-  claim every start in @message.breaks { not (@resume_point() < start <= @position) }
-  claim if @message.lead_in == 0 { @resume_point() == @position }
+  claim @resume_point() <= @position()
+  claim every start in @message.breaks { not (@resume_point() < start <= @position()) }
+  claim if @message.lead_in == 0 { @resume_point() == @position() }
   // A lead-in counts from the furthest word, and nothing goes back further, so they don't add up.
-  claim if @is_lead_in_due { @furthest == @position }
-  claim if @furthest is some(word) { @message.lead_in_to(word) <= @resume_point() }
-  // Being interrupted and resuming never change where it would resume from.
+  claim @message.lead_in_to(@place.furthest()) <= @resume_point()
+  // Being interrupted and resuming never change where it would resume from, or how far it has been.
   claim every method except [confirm, make_move] {
-    @furthest == old @furthest and @resume_point() == (old self).resume_point()
+    @resume_point() == (old self).resume_point()
+      and @place.furthest() == (old @place).furthest()
+      and (@place is :chosen(_)) == (old @place is :chosen(_))
   }
   claim if @stage is :writing(cursor) { cursor.is_resting_place(@message) }
   claim every move in @moves { @message.allows(move) }
   // Once a move has been accepted, none of the message is in the chip until it has been made.
   claim @moves.is_empty() or not @is_in_chip()
   // It only waits at its end with a move if it was heard to there.
-  claim @moves.is_empty() or @position < @message.words.size or @furthest == @position
+  claim @moves.is_empty() or @position() < @message.words.size or @place is not :chosen(_)
 
 internal fn Job.new(id: MessageId, take message: Message) -> Job { Job { id, message } }
 
-internal fn Job.is_at_end(self) -> Bool { @position == @message.words.size }
+// Returns the next word to be reported.
+internal fn Job.position(self) -> Size { @place.word() }
+
+internal fn Job.is_at_end(self) -> Bool { @position() == @message.words.size }
 
 internal fn Job.is_finished(self) -> Bool { @is_at_end() and @moves.is_empty() }
 
@@ -70,16 +70,22 @@ internal fn Job.is_settled(self, markers: Markers) -> Bool {
 // Returns the word to resume from. A lead-in is given once, so that the message gets on, and not
 // just after a move, so that the place that was asked for is heard first.
 internal fn Job.resume_point(self) -> Size {
-  if @is_lead_in_due { @message.lead_in_to(@position) } else { @position }
+  match @place {
+    :reached(word) => @message.lead_in_to(word)
+    :chosen(_) | :repeating(_) => @position()
+  }
 }
 
-// Returns the word that the next move counts from. That's its last if it was heard to its end,
-// though not if a move took it there.
+// Returns the word that the next move counts from. A message that was heard to its end is still in
+// its last section, while one that a move took there is beyond it.
 internal fn Job.move_origin(self) -> Size {
-  claim if not @moves.is_empty() { result == min(@position, @message.words.size - 1) }
-  claim if @furthest is none { result == @position }
+  claim if not @moves.is_empty() { result == min(@position(), @message.words.size - 1) }
+  claim if @place is :chosen(word) { result == word }
 
-  if @is_at_end() and @furthest is not none { @position - 1 } else { @position }
+  match @place {
+    :chosen(word) => word
+    :reached(_) | :repeating(_) => if @is_at_end() { @position() - 1 } else { @position() }
+  }
 }
 
 // Whether each of these markers that's for this job will arrive before it's settled, if at all.
@@ -92,7 +98,7 @@ internal spec fn Job.waits_for(self, marks: [Mark]) -> Bool {
 // The number of the message's sounds that are ahead of the next one to be written.
 internal spec fn Job.sounds_done(self) -> Int {
   match @stage {
-    :waiting => sounds_in(@message.words, @position)
+    :waiting => sounds_in(@message.words, @position())
     :interrupted(_) => sounds_in(@message.words, @resume_point())
     :writing(cursor) => sounds_in(@message.words, cursor.words) + cursor.sounds
     :written => @message.sounds.size
@@ -104,29 +110,29 @@ internal spec fn Job.sounds_unmarked(self) -> Int {
   if @stage is :writing(cursor) { cursor.unmarked } else { 0 }
 }
 
+// The place that it's at once it has resumed.
+internal spec fn Job.resumed_place(self) -> Place {
+  :reached(furthest) = @place else return @place
+  :repeating(Repeat { word: @resume_point(), furthest })
+}
+
+// Whether the caller has asked the same of both, however far each has got.
+internal spec fn Job.has_same_request(self, other: Job) -> Bool {
+  @id == other.id and identical(@message, other.message) and @moves == other.moves
+}
+
 // Whether the two differ in nothing but their stage.
 internal spec fn Job.matches(self, other: Job) -> Bool {
-  @position == other.position
-    and @is_lead_in_due == other.is_lead_in_due
-    and @has_same_history(other)
+  @has_same_request(other) and @place == other.place
 }
 
 // Whether it matches `earlier`, except that it has gone back by its lead-in if it has resumed
 // since.
 internal spec fn Job.carries_on(self, earlier: Job) -> Bool {
   has_resumed = earlier.stage is :interrupted(_) and @is_in_chip()
-  @has_same_history(earlier)
-    and @position == if has_resumed { earlier.resume_point() } else { earlier.position }
-    and @is_lead_in_due == (earlier.is_lead_in_due and not has_resumed)
+  @has_same_request(earlier)
+    and @place == (if has_resumed { earlier.resumed_place() } else { earlier.place })
     and (@stage == earlier.stage or @is_in_chip())
-}
-
-// Whether the two differ in nothing but their stage, and what resuming changes.
-internal spec fn Job.has_same_history(self, other: Job) -> Bool {
-  @id == other.id
-    and @furthest == other.furthest
-    and @moves == other.moves
-    and identical(@message, other.message)
 }
 
 // Records that the message has been written up to the cursor.
@@ -148,31 +154,33 @@ internal fn Job.interrupt(edit self, era: Era) { @stage = :interrupted(era) }
 
 // Records that the message has gone back into the chip. Its words are reported from there.
 internal fn Job.resume(edit self) {
-  @position = @resume_point()
-  @is_lead_in_due = false
+  if @place is :reached(furthest) {
+    @place = :repeating(Repeat { word: @resume_point(), furthest })
+  }
 }
 
 // Records that the chip has spoken up to the end of the first `words` words.
 internal fn Job.confirm(edit self, words: Size) {
-  require @position < words and @message.can_start_at(words)
+  require @position() < words and @message.can_start_at(words)
+
+  spec furthest = (old @place).furthest()
 
   // After words that are being repeated it would resume with no lead-in, and after new ones with
   // it.
-  claim @resume_point()
-    == if words > (old @furthest else 0) { @message.lead_in_to(words) } else { words }
+  claim @resume_point() == if words > furthest { @message.lead_in_to(words) } else { words }
 
   // Every marker gets it nearer to its end: to a new word, or else to a later one to resume from.
   // Only a move takes either back, so it ends if each resumption gets a word confirmed.
-  claim words > (old @furthest else 0) or @resume_point() > (old self).resume_point()
+  claim words > furthest or @resume_point() > (old self).resume_point()
 
   // A lead-in never starts further back than the last, unless there has been a move since.
-  claim if old @furthest is some(word) { @resume_point() >= @message.lead_in_to(word) }
-  claim @furthest == max(words, old @furthest else 0)
+  claim if old @place is not :chosen(_) { @resume_point() >= @message.lead_in_to(furthest) }
+  claim @place is not :chosen(_) and @place.furthest() == max(words, furthest)
 
-  @position = words
-  if words > (@furthest else 0) {
-    @furthest = words
-    @is_lead_in_due = true
+  if edit @place is :repeating(repeat) and words <= repeat.furthest {
+    repeat.word = words
+  } else {
+    @place = :reached(words)
   }
 }
 
@@ -190,18 +198,16 @@ internal fn Job.make_move(edit self, move: Move) {
   proved require @message.allows(move) and not @is_in_chip() and @moves.is_empty()
 
   // No lead-in shifts it from where the move leads.
-  claim @resume_point() == @position
+  claim @resume_point() == @position()
 
-  @position = @message.destination(@move_origin(), move)
-  @furthest = none
-  @is_lead_in_due = false
+  @place = :chosen(@message.destination(@move_origin(), move))
 }
 
 // Returns where to write from, or none if there's nothing to write now.
 internal fn Job.cursor(self, markers: Markers) -> Cursor? {
   // Speech starts again at the job's position or its lead-in, and never partway through a price.
   claim if not @is_in_chip() and result is some(start) {
-    start.words == (if @stage is :waiting { @position } else { @resume_point() })
+    start.words == (if @stage is :waiting { @position() } else { @resume_point() })
       and start.sounds == 0
       and @message.words.get(start.words)?.role != :continues_price
   }
@@ -214,7 +220,7 @@ internal fn Job.cursor(self, markers: Markers) -> Cursor? {
 
   match @stage {
     :writing(cursor) => cursor
-    :waiting if @moves.is_empty() => Cursor { words: @position }
+    :waiting if @moves.is_empty() => Cursor { words: @position() }
     :interrupted(_) if @is_settled(markers) and @moves.is_empty() => Cursor {
       words: @resume_point(),
     }

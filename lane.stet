@@ -65,12 +65,12 @@ internal fn write_jobs(
 // that word.
 fn report_resumed(edit job: Job, edit events: Events) {
   proved require agrees_with([job], events.accounts)
-  claim job.has_same_history(old job) and job.stage == old job.stage
-  claim job.position == (old job).resume_point() and not job.is_lead_in_due
-  claim events.accounts == with_position(old events.accounts, job.id, job.position)
+  claim job.has_same_request(old job) and job.stage == old job.stage
+  claim job.place == (old job).resumed_place() and job.position() == (old job).resume_point()
+  claim events.accounts == with_position(old events.accounts, job.id, job.position())
 
   job.resume()
-  events.push(:resumed(job.id, job.position))
+  events.push(:resumed(job.id, job.position()))
 }
 
 // Notes that a flush has ended this era. A job that's about to be canceled gets no event.
@@ -141,13 +141,13 @@ fn report_words(edit job: Job, words: Size, edit events: Events) {
   claim job.id == old job.id
     and job.stage == old job.stage
     and identical(job.message, old job.message)
-  claim job.position == words and job.moves == old job.moves
+  claim job.position() == words and job.moves == old job.moves
   claim events.accounts == with_position(old events.accounts, job.id, words)
   claim before Events.push(_, event) {
     event is :spoken(id, word) and id == (old job).id and word < words
   }
 
-  first = job.position
+  first = job.position()
   job.confirm(words)
   for word in first..words {
     invariant events.accounts == with_position(old events.accounts, job.id, word)
@@ -187,9 +187,9 @@ internal fn report_moves(edit job: Job, edit events: Events) {
     and job.stage == old job.stage
     and identical(job.message, old job.message)
   claim job.moves.is_empty()
-  claim if not (old job).moves.is_empty() { job.resume_point() == job.position }
-  claim job.position == position_after(job.message, (old job).move_origin(), old job.moves)
-  claim events.accounts == with_moves(old events.accounts, job.id, job.position, 0)
+  claim if not (old job).moves.is_empty() { job.resume_point() == job.position() }
+  claim job.position() == position_after(job.message, (old job).move_origin(), old job.moves)
+  claim events.accounts == with_moves(old events.accounts, job.id, job.position(), 0)
 
   // Every move is made, and is reported with the word that it led to.
   claim Job.make_move.calls.size == (old job.moves).size
@@ -204,10 +204,10 @@ internal fn report_moves(edit job: Job, edit events: Events) {
     invariant job.move_origin()
       == position_after(job.message, (old job).move_origin(), (old job.moves)[..at])
     invariant events.accounts
-      == with_moves(old events.accounts, job.id, job.position, (old job.moves).size - at)
+      == with_moves(old events.accounts, job.id, job.position(), (old job.moves).size - at)
 
     job.make_move(move)
-    events.push(:moved(job.id, job.position))
+    events.push(:moved(job.id, job.position()))
   }
 }
 
@@ -303,7 +303,7 @@ internal spec fn agrees_with(jobs: [Job], accounts: [Account]) -> Bool {
     accounts.get(Int(job.id)) is some(account)
       and not account.has_ended
       and account.words == job.message.words.size
-      and account.position == job.position
+      and account.position == job.position()
       and account.moves == job.moves.size
       and (account.position < account.words or account.moves > 0)
   }

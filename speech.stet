@@ -320,7 +320,7 @@ fn Driver.cancel_job(edit self, lane: Size, at: Size) {
   claim @events.accounts.get(Int((old @lanes)[lane][at].id))?.has_ended == true
 
   job = @lanes[lane].remove(at)
-  @events.push(:canceled(job.id, job.position))
+  @events.push(:canceled(job.id, job.position()))
 }
 
 fn Driver.cancel_all(edit self) {
@@ -330,7 +330,7 @@ fn Driver.cancel_all(edit self) {
     // The more urgent lanes have already been emptied.
     invariant every higher in lane..3 { @lanes[higher].is_empty() }
 
-    while @lanes[lane].pop_front() is some(job) { @events.push(:canceled(job.id, job.position)) }
+    while @lanes[lane].pop_front() is some(job) { @events.push(:canceled(job.id, job.position())) }
   }
 }
 
