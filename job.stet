@@ -121,14 +121,14 @@ internal spec fn Job.has_same_request(self, other: Job) -> Bool {
   @id == other.id and identical(@message, other.message) and @moves == other.moves
 }
 
-// Whether the two differ in nothing but their stage.
-internal spec fn Job.matches(self, other: Job) -> Bool {
+// Whether both also have the same place. An interruption changes no more than the stage.
+internal spec fn Job.differs_only_in_stage(self, other: Job) -> Bool {
   @has_same_request(other) and @place == other.place
 }
 
-// Whether it matches `earlier`, except that it has gone back by its lead-in if it has resumed
-// since.
-internal spec fn Job.carries_on(self, earlier: Job) -> Bool {
+// Whether all that has happened since `earlier` is that more of it may have been written. If it
+// resumed for that, it has gone back by its lead-in.
+internal spec fn Job.differs_only_by_writing(self, earlier: Job) -> Bool {
   has_resumed = earlier.stage is :interrupted(_) and @is_in_chip()
   @has_same_request(earlier)
     and @place == (if has_resumed { earlier.resumed_place() } else { earlier.place })

@@ -18,7 +18,8 @@ internal fn write_jobs(
   proved require has_rising_ids(jobs.items())
     and wait_for(jobs.items(), writer.markers.awaited.items())
   proved require writer.markers.has_taken_over()
-  claim is_written_in_order(jobs.items()) and carry_on(jobs.items(), (old jobs).items())
+  claim is_written_in_order(jobs.items())
+    and differ_only_by_writing(jobs.items(), (old jobs).items())
   claim agrees_with(jobs.items(), events.accounts) and writer.has_same_eras(old writer)
   claim only_shifts(events.accounts, old events.accounts, (old jobs).items())
   claim events.open_count() == (old events).open_count()
@@ -43,7 +44,8 @@ internal fn write_jobs(
   var room = offered
   for at in 0..jobs.size {
     invariant last Chip.room returned offered and Chip.write.calls.size + room == offered
-    invariant is_written_in_order(jobs.items()) and carry_on(jobs.items(), (old jobs).items())
+    invariant is_written_in_order(jobs.items())
+      and differ_only_by_writing(jobs.items(), (old jobs).items())
     invariant agrees_with(jobs.items(), events.accounts) and writer.has_same_eras(old writer)
     invariant only_shifts(events.accounts, old events.accounts, (old jobs).items())
     invariant every i in 0..at { jobs[i].stage is :written }
@@ -81,7 +83,7 @@ internal fn interrupt_jobs(
   edit events: Events,
 ) {
   proved require is_written_in_order(jobs.items()) and agrees_with(jobs.items(), events.accounts)
-  claim is_outside_chip(jobs.items()) and are_same_jobs(jobs.items(), (old jobs).items())
+  claim is_outside_chip(jobs.items()) and differ_only_in_stage(jobs.items(), (old jobs).items())
   claim every at, job in old jobs {
     jobs.get(at)?.stage == if job.is_in_chip() { :interrupted(era) } else { job.stage }
   }
@@ -89,7 +91,7 @@ internal fn interrupt_jobs(
   claim events.accounts == old events.accounts
 
   for at in 0..jobs.size {
-    invariant are_same_jobs(jobs.items(), (old jobs).items())
+    invariant differ_only_in_stage(jobs.items(), (old jobs).items())
     invariant events.accounts == old events.accounts
     invariant every i, job in jobs {
       if i < at {
@@ -238,14 +240,12 @@ internal spec fn has_rising_ids(jobs: [Job]) -> Bool {
   }
 }
 
-// Whether the two differ in nothing but their jobs' stages.
-internal spec fn are_same_jobs(jobs: [Job], others: [Job]) -> Bool {
-  jobs.size == others.size and every at, job in jobs { job.matches(others[at]) }
+internal spec fn differ_only_in_stage(jobs: [Job], others: [Job]) -> Bool {
+  jobs.size == others.size and every at, job in jobs { job.differs_only_in_stage(others[at]) }
 }
 
-// Whether they're the same jobs, and none has changed its position unless it has resumed.
-internal spec fn carry_on(jobs: [Job], earlier: [Job]) -> Bool {
-  jobs.size == earlier.size and every at, job in jobs { job.carries_on(earlier[at]) }
+internal spec fn differ_only_by_writing(jobs: [Job], earlier: [Job]) -> Bool {
+  jobs.size == earlier.size and every at, job in jobs { job.differs_only_by_writing(earlier[at]) }
 }
 
 // Whether they're the same jobs in the same stages, without the one at this place if it's gone.

@@ -9,8 +9,9 @@ import ./chip { Chip, Report, queue_size }
 import ./events { Events }
 import ./job { Job }
 import ./lane {
-  agrees_with, are_same_jobs, carry_on, confirm_job, find_job, has_rising_ids, interrupt_jobs,
-  is_outside_chip, is_written_in_order, move_job, report_moves, wait_for, write_jobs,
+  agrees_with, differ_only_in_stage, differ_only_by_writing, confirm_job, find_job, has_rising_ids,
+  interrupt_jobs, is_outside_chip, is_written_in_order, move_job, report_moves, wait_for,
+  write_jobs,
 }
 import ./markers { Mark, Markers }
 import ./message
@@ -215,7 +216,7 @@ pub fn Driver.move(edit self, id: MessageId, move: Move) -> ignorable Bool uses 
 
 // Interrupts low and normal speech, and holds it, along with any that's said later.
 pub fn Driver.pause(edit self) uses Chip {
-  claim @is_paused and @has_same_jobs(old self)
+  claim @is_paused and @jobs_differ_only_in_stage(old self)
   claim never uses Chip except [Chip.flush, Chip.next_report]
   claim if (old self).has_taken_over() { Chip.next_report never called }
   claim if old @is_paused { identical(self, old self) }
@@ -229,7 +230,7 @@ pub fn Driver.pause(edit self) uses Chip {
 
 // Ends a pause. What was held resumes as it does after an announcement.
 pub fn Driver.go_on(edit self) uses Chip {
-  claim not @is_paused and @carries_on(old self)
+  claim not @is_paused and @jobs_differ_only_by_writing(old self)
   claim never uses Chip.flush
   claim if not old @is_paused { identical(self, old self) }
 
@@ -337,7 +338,9 @@ fn Driver.cancel_all(edit self) {
 // Flushes the chip if what's in it is less urgent than this, or may be an earlier driver's.
 fn Driver.make_way_for(edit self, priority: Priority) {
   claim Chip.flush.calls.size == Int((old self).must_flush_for(priority))
-  claim @has_same_jobs(old self) and not @has_in_chip_below(priority) and @has_taken_over()
+  claim @jobs_differ_only_in_stage(old self)
+    and not @has_in_chip_below(priority)
+    and @has_taken_over()
   claim if (old self).has_taken_over() { Chip.next_report never called }
   claim @writer.markers.era == old @writer.markers.era + Chip.flush.calls.size
   claim @writer.markers.reported_era == old @writer.markers.reported_era
@@ -356,7 +359,7 @@ fn Driver.make_way_for(edit self, priority: Priority) {
 fn Driver.interrupt(edit self, lane: Size, canceled: MessageId? = none) {
   proved require lane < 3
     and every other in 0..3 { other == lane or is_outside_chip(@lanes[other].items()) }
-  claim Chip.flush.calls.size == 1 and @has_same_jobs(old self)
+  claim Chip.flush.calls.size == 1 and @jobs_differ_only_in_stage(old self)
   claim @writer.markers.era == old @writer.markers.era + 1
   claim @writer.markers.reported_era == old @writer.markers.reported_era
   claim before Events.push(_, event) { event is :interrupted(_) }
@@ -445,7 +448,7 @@ fn Driver.make_waiting_moves(edit self) {
 }
 
 fn Driver.refill(edit self) {
-  claim @carries_on(old self) and @writer.has_same_eras(old @writer)
+  claim @jobs_differ_only_by_writing(old self) and @writer.has_same_eras(old @writer)
   claim before Events.push(_, event) { event is :resumed(_, _) }
 
   lane = @top_lane() else return
@@ -458,15 +461,17 @@ fn Driver.refill(edit self) {
 }
 
 // Whether the same messages are waiting, with the same words confirmed.
-spec fn Driver.has_same_jobs(self, other: Driver) -> Bool {
+spec fn Driver.jobs_differ_only_in_stage(self, other: Driver) -> Bool {
   @events.accounts == other.events.accounts and every lane in 0..3 {
-    are_same_jobs(@lanes[lane].items(), other.lanes[lane].items())
+    differ_only_in_stage(@lanes[lane].items(), other.lanes[lane].items())
   }
 }
 
 // Whether the same messages are waiting, and only those that have resumed have changed their place.
-spec fn Driver.carries_on(self, earlier: Driver) -> Bool {
-  every lane in 0..3 { carry_on(@lanes[lane].items(), earlier.lanes[lane].items()) }
+spec fn Driver.jobs_differ_only_by_writing(self, earlier: Driver) -> Bool {
+  every lane in 0..3 {
+    differ_only_by_writing(@lanes[lane].items(), earlier.lanes[lane].items())
+  }
 }
 
 spec fn Driver.has_in_chip_below(self, priority: Priority) -> Bool {

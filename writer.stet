@@ -49,7 +49,7 @@ internal fn Writer.write(edit self, edit job: Job, room: Room) -> Room {
   proved require @markers.has_taken_over()
   claim before Chip.write(_) { Chip.write.calls.size < room }
   claim Chip.write.calls.size == room - result
-  claim job.matches(old job) and @has_same_eras(old self)
+  claim job.differs_only_in_stage(old job) and @has_same_eras(old self)
 
   // A job that's wholly written, or is waiting for a flush's acknowledgment, is left alone.
   claim if (old job).cursor(old @markers) is none { result == room and job.stage == old job.stage }
@@ -121,7 +121,7 @@ internal fn Writer.write(edit self, edit job: Job, room: Room) -> Room {
 
   var left: Room = room
   while job.cursor(@markers) is some(cursor) {
-    invariant Chip.write.calls.size == room - left and job.matches(old job)
+    invariant Chip.write.calls.size == room - left and job.differs_only_in_stage(old job)
     invariant @has_same_eras(old self)
     invariant job.is_in_chip()
       or (job.stage == old job.stage and @markers.awaited.items() == old @markers.awaited.items())
