@@ -17,7 +17,7 @@ internal fn write_jobs(
   proved require is_written_in_order(jobs.items()) and agrees_with(jobs.items(), events.accounts)
   proved require has_rising_ids(jobs.items())
     and wait_for(jobs.items(), writer.markers.awaited.items())
-  proved require writer.markers.has_taken_over()
+  proved require writer.markers.is_takeover_flushed()
   claim is_written_in_order(jobs.items())
     and differ_only_by_writing(jobs.items(), (old jobs).items())
   claim agrees_with(jobs.items(), events.accounts) and writer.has_same_eras(old writer)

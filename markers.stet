@@ -5,8 +5,9 @@
 // number of flushes before them: the chip's reports come in order, so a marker's report is from the
 // era that the last `:flushed` began.
 //
-// Era 0 belongs to whichever driver had the chip before. This one writes nothing in it, and drops
-// its reports.
+// Era 0 belongs to whichever driver had the chip before, and taking the chip over ends it in two
+// steps. Once the takeover is flushed, this driver may write, and acknowledgments are its own. Once
+// it's acknowledged, markers are its own too. Until then, each kind of report is dropped.
 
 import ./chip { Report, Tag, marker_count }
 import ./message { MessageId }
@@ -38,7 +39,7 @@ internal unique type Markers {
   // No marker is left behind from an era that's over, where it would hold up the others.
   claim every mark in @awaited { @reported_era <= mark.era <= @era }
   claim is_oldest_first(@awaited.items())
-  // Until the first flush is acknowledged, any marker may be an earlier driver's. So none of those
+  // Until the takeover is acknowledged, any marker may be an earlier driver's. So none of those
   // can stand for a word.
   claim every mark in @awaited { mark.era > 0 }
   // The markers that aren't free are those of this era, and their tags lead up to the next one.
@@ -57,13 +58,16 @@ spec fn is_oldest_first(marks: [Mark]) -> Bool {
 
 internal fn Markers.new() -> Markers { Markers {} }
 
-// Whether the chip has been flushed, so that it holds nothing of an earlier driver's.
-internal fn Markers.has_taken_over(self) -> Bool { @era > 0 }
+// The takeover's first step: the chip holds nothing of an earlier driver's.
+internal fn Markers.is_takeover_flushed(self) -> Bool { @era > 0 }
+
+// Its second step: no marker of an earlier driver's is still on its way.
+fn Markers.is_takeover_acknowledged(self) -> Bool { @reported_era > 0 }
 
 // Returns the tag to write. Markers come back in order, so going round the tags finds a free one.
 internal fn Markers.place(edit self, message: MessageId, words: Size) -> Tag {
   require @free > 0
-  proved require @has_taken_over()
+  proved require @is_takeover_flushed()
   claim @awaited.items()
     == (old @awaited).items() + [Mark { era: @era, tag: result, message, words }]
   claim @era == old @era and @reported_era == old @reported_era
@@ -104,7 +108,7 @@ internal fn Markers.receive_marker(edit self, tag: Tag) -> Mark? fails Unexpecte
     identical(self, old self)
   }
 
-  if @reported_era == 0 { return none }
+  if not @is_takeover_acknowledged() { return none }
   if not (@awaited.first() is some(due) and due.era == @reported_era and due.tag == tag) {
     fail UnexpectedReport { report: :marker(tag) }
   }
@@ -115,7 +119,8 @@ internal fn Markers.receive_marker(edit self, tag: Tag) -> Mark? fails Unexpecte
 }
 
 // Forgets the markers that the flush threw away, which are those of its era that never arrived.
-// An acknowledgment that's read before the first flush is an earlier driver's, and changes nothing.
+// An acknowledgment that's read before the takeover is flushed is an earlier driver's, and changes
+// nothing.
 internal fn Markers.receive_flushed(edit self) fails UnexpectedReport {
   claim fails == (0 < old @reported_era == old @era)
   claim if old @reported_era < old @era {
@@ -129,7 +134,7 @@ internal fn Markers.receive_flushed(edit self) fails UnexpectedReport {
   // It forgets no marker that was written after the flush.
   claim lacks_only(@awaited.items(), (old @awaited).items(), old @reported_era)
 
-  if not @has_taken_over() { return }
+  if not @is_takeover_flushed() { return }
   if @reported_era == @era { fail UnexpectedReport { report: :flushed } }
   while @awaited.first()?.era == @reported_era { @awaited.pop_front() }
 

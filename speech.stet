@@ -35,9 +35,9 @@ claim never uses Job.take_moves except [report_moves]
 claim never uses Job.make_move except [report_moves]
 claim never uses report_moves except [Driver.make_moves]
 
-// Only `poll` takes in reports, though the first flush drops those that are waiting. Only the
+// Only `poll` takes in reports, though taking the chip over drops those that are waiting. Only the
 // caller takes out events.
-claim never uses Chip.next_report except [Driver.poll, Writer.flush]
+claim never uses Chip.next_report except [Driver.poll, Writer.take_over]
 claim never uses Markers.receive_marker except [Driver.poll]
 claim never uses Markers.receive_flushed except [Driver.poll]
 claim never uses Markers.note_flush except [Writer.flush]
@@ -80,8 +80,14 @@ pub unique type Driver {
   claim every pub method except [poll] {
     @writer.markers.reported_era == old @writer.markers.reported_era
   }
+  // The first flush waits until no report is left unread.
+  claim every pub method {
+    before Chip.flush {
+      (old self).is_takeover_flushed() or last Chip.next_report returned none
+    }
+  }
   // It has no message and no pause while an earlier driver's speech may be in the chip.
-  claim @has_taken_over() or (not @is_paused and every lane in @lanes { lane.is_empty() })
+  claim @is_takeover_flushed() or (not @is_paused and every lane in @lanes { lane.is_empty() })
   // Nothing is in the chip while a more urgent message waits, or before an older one that's as
   // urgent has been written in full.
   claim every higher in 0..3 {
@@ -150,7 +156,7 @@ pub fn Driver.say(
 pub fn Driver.silence(edit self) uses Chip {
   claim Chip.flush.calls.size == 1
   claim never uses Chip except [Chip.flush, Chip.next_report]
-  claim if (old self).has_taken_over() { Chip.next_report never called }
+  claim if (old self).is_takeover_flushed() { Chip.next_report never called }
   claim never uses Job.confirm
   claim every lane in @lanes { lane.is_empty() }
   claim not @is_paused
@@ -160,7 +166,7 @@ pub fn Driver.silence(edit self) uses Chip {
     Chip.flush called and identical(driver.lanes, old @lanes)
   }
 
-  @writer.flush()
+  if @is_takeover_flushed() { @writer.flush() } else { @writer.take_over() }
   @cancel_all()
   @is_paused = false
 }
@@ -218,7 +224,7 @@ pub fn Driver.move(edit self, id: MessageId, move: Move) -> ignorable Bool uses 
 pub fn Driver.pause(edit self) uses Chip {
   claim @is_paused and @jobs_differ_only_in_stage(old self)
   claim never uses Chip except [Chip.flush, Chip.next_report]
-  claim if (old self).has_taken_over() { Chip.next_report never called }
+  claim if (old self).is_takeover_flushed() { Chip.next_report never called }
   claim if old @is_paused { identical(self, old self) }
 
   // It stops the voice just when that isn't urgent, or may be an earlier driver's.
@@ -262,13 +268,13 @@ pub fn Driver.poll(edit self) fails UnexpectedReport uses Chip {
   claim before Markers.receive_flushed(_) { last Chip.next_report returned some(:flushed) }
   claim before Chip.next_report { reports_received() == Chip.next_report.calls.size }
   claim reports_received() == Chip.next_report.calls.size - Int(succeeds)
-  claim if succeeds and (old self).has_taken_over() {
+  claim if succeeds and (old self).is_takeover_flushed() {
     @writer.markers.reported_era
       == old @writer.markers.reported_era + Markers.receive_flushed.calls.size
   }
 
-  // Before the chip is taken over, every report is an earlier driver's, and is dropped.
-  claim if not (old self).has_taken_over() { succeeds and Driver.confirm never called }
+  // Until the takeover is flushed, every report is an earlier driver's, and is dropped.
+  claim if not (old self).is_takeover_flushed() { succeeds and Driver.confirm never called }
 
   while Chip.next_report() is some(report) {
     invariant reports_received() == Chip.next_report.calls.size
@@ -297,7 +303,7 @@ pub fn Driver.is_idle(self) -> Bool {
   @top_lane() is none
 }
 
-fn Driver.has_taken_over(self) -> Bool { @writer.markers.has_taken_over() }
+fn Driver.is_takeover_flushed(self) -> Bool { @writer.markers.is_takeover_flushed() }
 
 fn Driver.top_lane(self) -> Size? { @lanes.find_last_where(lane => not lane.is_empty()) }
 
@@ -340,15 +346,15 @@ fn Driver.make_way_for(edit self, priority: Priority) {
   claim Chip.flush.calls.size == Int((old self).must_flush_for(priority))
   claim @jobs_differ_only_in_stage(old self)
     and not @has_in_chip_below(priority)
-    and @has_taken_over()
-  claim if (old self).has_taken_over() { Chip.next_report never called }
+    and @is_takeover_flushed()
+  claim if (old self).is_takeover_flushed() { Chip.next_report never called }
   claim @writer.markers.era == old @writer.markers.era + Chip.flush.calls.size
   claim @writer.markers.reported_era == old @writer.markers.reported_era
   claim if Chip.flush never called { identical(self, old self) }
   claim before Events.push(_, event) { event is :interrupted(_) }
 
-  if not @has_taken_over() {
-    @writer.flush()
+  if not @is_takeover_flushed() {
+    @writer.take_over()
   } else if @top_lane() is some(top) and top < Int(priority) and @lanes[top][0].is_in_chip() {
     @interrupt(top)
   }
@@ -479,7 +485,7 @@ spec fn Driver.has_in_chip_below(self, priority: Priority) -> Bool {
 }
 
 spec fn Driver.must_flush_for(self, priority: Priority) -> Bool {
-  not @has_taken_over() or @has_in_chip_below(priority)
+  not @is_takeover_flushed() or @has_in_chip_below(priority)
 }
 
 spec fn Driver.has_in_chip(self, id: MessageId) -> Bool {

@@ -19,22 +19,23 @@ internal fn Writer.new() -> Writer {
   Writer {}
 }
 
+// Drops the reports that an earlier driver left unread, and then flushes the chip. Acknowledgments
+// can't be told apart, so if the flush came first, an old one could be taken for its own.
+internal fn Writer.take_over(edit self) {
+  proved require not @markers.is_takeover_flushed()
+  claim Chip.flush.calls.size == 1 and @markers.era == old @markers.era + 1
+  claim before Chip.flush { last Chip.next_report returned none }
+
+  while Chip.next_report() is not none {}
+
+  @flush()
+}
+
 // Silences the chip. It forgets its voice, so the next word's settings are written again.
 internal fn Writer.flush(edit self) {
   claim Chip.flush.calls.size == 1 and @markers.era == old @markers.era + 1
   claim @voice == Voice {}
-
-  // Acknowledgments can't be told apart, so the first flush waits until any that an earlier driver
-  // left unread are out of the way. No other flush waits for anything.
-  claim before Chip.flush {
-    (old @markers).has_taken_over() or last Chip.next_report returned none
-  }
-
-  claim if (old @markers).has_taken_over() { Chip.next_report never called }
-
-  if not @markers.has_taken_over() {
-    while Chip.next_report() is not none {}
-  }
+  claim Chip.next_report never called
 
   Chip.flush()
   @markers.note_flush()
@@ -46,7 +47,7 @@ internal fn Writer.write(edit self, edit job: Job, room: Room) -> Room {
   proved require not job.is_finished()
 
   // Only a flush makes the chip's voice, queue and markers what this takes them to be.
-  proved require @markers.has_taken_over()
+  proved require @markers.is_takeover_flushed()
   claim before Chip.write(_) { Chip.write.calls.size < room }
   claim Chip.write.calls.size == room - result
   claim job.differs_only_in_stage(old job) and @has_same_eras(old self)
