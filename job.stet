@@ -30,7 +30,7 @@ internal unique type Job {
   // A lead-in counts from the furthest word, and nothing goes back further, so they don't add up.
   claim @message.lead_in_to(@place.furthest()) <= @resume_point()
   // Being interrupted and resuming never change where it would resume from, or how far it has been.
-  claim every method except [confirm, make_move] {
+  claim every method except [confirm, apply_move] {
     @resume_point() == (old self).resume_point()
       and @place.furthest() == (old @place).furthest()
       and (@place is :chosen(_)) == (old @place is :chosen(_))
@@ -194,7 +194,8 @@ internal fn Job.add_move(edit self, move: Move) {
 
 internal fn Job.take_moves(edit self) -> List<Move> { replace(edit @moves, []) }
 
-internal fn Job.make_move(edit self, move: Move) {
+// Puts the job at the word that this move leads to.
+internal fn Job.apply_move(edit self, move: Move) {
   proved require @message.allows(move) and not @is_in_chip() and @moves.is_empty()
 
   // No lead-in shifts it from where the move leads.

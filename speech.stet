@@ -9,9 +9,9 @@ import ./chip { Chip, Report, queue_size }
 import ./events { Events }
 import ./job { Job }
 import ./lane {
-  agrees_with, differ_only_in_stage, differ_only_by_writing, confirm_job, find_job, has_rising_ids,
-  interrupt_jobs, is_outside_chip, is_written_in_order, move_job, report_moves, wait_for,
-  write_jobs,
+  agrees_with, differ_only_in_stage, differ_only_by_writing, confirm_and_remove_if_finished,
+  find_job, has_rising_ids, interrupt_jobs, is_outside_chip, is_written_in_order,
+  move_and_remove_if_finished, move_and_report, wait_for, write_jobs,
 }
 import ./markers { Mark, Markers }
 import ./message
@@ -28,12 +28,12 @@ claim never uses Chip.flush except [Writer.flush]
 claim never uses Writer.flush except [Driver.interrupt, Driver.make_way_for, Driver.silence]
 claim never uses Job.interrupt except [Driver.interrupt]
 
-// Only `move` asks for a move, and only `make_moves` carries one out.
+// Only `move` asks for a move, and only `move_if_settled` carries one out.
 claim never uses Job.add_move except [Driver.move]
 claim never uses Events.owe_move except [Driver.move]
-claim never uses Job.take_moves except [report_moves]
-claim never uses Job.make_move except [report_moves]
-claim never uses report_moves except [Driver.make_moves]
+claim never uses Job.take_moves except [move_and_report]
+claim never uses Job.apply_move except [move_and_report]
+claim never uses move_and_report except [Driver.move_if_settled]
 
 // Only `poll` takes in reports, though taking the chip over drops those that are waiting. Only the
 // caller takes out events.
@@ -215,7 +215,7 @@ pub fn Driver.move(edit self, id: MessageId, move: Move) -> ignorable Bool uses 
   if not @lanes[lane][at].message.allows(move) { return false }
   if @lanes[lane][at].is_in_chip() { @interrupt(lane) }
   @add_move(lane, at, move)
-  @make_moves(lane, at)
+  @move_if_settled(lane, at)
   @refill()
   true
 }
@@ -307,7 +307,7 @@ fn Driver.is_takeover_flushed(self) -> Bool { @writer.markers.is_takeover_flushe
 
 fn Driver.top_lane(self) -> Size? { @lanes.find_last_where(lane => not lane.is_empty()) }
 
-// Returns the message's lane, and its place in that.
+// Returns the message's lane, and its index in that.
 fn Driver.find(self, id: MessageId) -> (Size, Size)? {
   claim if result is some((lane, at)) { lane < 3 and at < @lanes[lane].size }
   claim every lane in 0..3 {
@@ -407,7 +407,7 @@ fn Driver.confirm(edit self, mark: Mark) {
     other == lane or every job in @lanes[other] { job.id != mark.message }
   }
 
-  confirm_job(edit @lanes[lane], at, mark.words, edit @events)
+  confirm_and_remove_if_finished(edit @lanes[lane], at, mark.words, edit @events)
 }
 
 fn Driver.add_move(edit self, lane: Size, at: Size, move: Move) {
@@ -423,13 +423,13 @@ fn Driver.add_move(edit self, lane: Size, at: Size, move: Move) {
 }
 
 // Makes a job's moves if it's settled, and returns whether they finished it.
-fn Driver.make_moves(edit self, lane: Size, at: Size) -> ignorable Bool {
+fn Driver.move_if_settled(edit self, lane: Size, at: Size) -> ignorable Bool {
   proved require lane < 3 and at < @lanes[lane].size
   claim identical(@writer, old @writer) and @is_paused == old @is_paused
   claim before Events.push(_, event) { event is :moved(_, _) | :finished(_) }
 
   // No late marker can shift a job from where a move leads, since none of its own are left.
-  claim before Job.make_move(job, _) {
+  claim before Job.apply_move(job, _) {
     every mark in old @writer.markers.awaited { mark.message != job.id }
   }
 
@@ -439,7 +439,7 @@ fn Driver.make_moves(edit self, lane: Size, at: Size) -> ignorable Bool {
     other == lane or every job in @lanes[other] { job.id != id }
   }
 
-  move_job(edit @lanes[lane], at, edit @events)
+  move_and_remove_if_finished(edit @lanes[lane], at, edit @events)
 }
 
 // Makes the moves that were waiting for a flush's acknowledgment, even in a lane that isn't being
@@ -448,7 +448,7 @@ fn Driver.make_waiting_moves(edit self) {
   for lane in 0..@lanes.size {
     var at: Size = 0
     while at < @lanes[lane].size and @lanes[lane][at].stage is not :waiting {
-      if not @make_moves(lane, at) { at += 1 }
+      if not @move_if_settled(lane, at) { at += 1 }
     }
   }
 }

@@ -2,9 +2,8 @@
 
 part of lane
 
-// Confirms the first `words` words of the job at this place. If that finishes it, this removes it
-// and returns true.
-internal fn confirm_job(
+// Confirms the first `words` words of the job at this index, and returns whether that finished it.
+internal fn confirm_and_remove_if_finished(
   edit jobs: Deque<Job>,
   at: Size,
   words: Size,
@@ -27,12 +26,12 @@ internal fn confirm_job(
 
   // Any job that's ahead of it has been heard to its end, and is waiting to be moved.
   if at > 0 and not jobs[at - 1].is_at_end() { panic("a lane is spoken in order") }
-  report_words(edit jobs[at], words, edit events)
+  confirm_and_report(edit jobs[at], words, edit events)
   remove_if_finished(edit jobs, at, edit events)
 }
 
 // Confirms the job's first `words` words, and reports those that are new.
-fn report_words(edit job: Job, words: Size, edit events: Events) {
+fn confirm_and_report(edit job: Job, words: Size, edit events: Events) {
   proved require agrees_with([job], events.accounts)
   claim job.id == old job.id
     and job.stage == old job.stage

@@ -16,7 +16,7 @@ internal spec fn differ_only_by_writing(jobs: [Job], earlier: [Job]) -> Bool {
   jobs.size == earlier.size and every at, job in jobs { job.differs_only_by_writing(earlier[at]) }
 }
 
-// Whether they're the same jobs in the same stages, without the one at this place if it's gone.
+// Whether they're the same jobs in the same stages, without the one at this index if it's gone.
 spec fn keeps_stages(jobs: [Job], earlier: [Job], at: Int, is_gone: Bool) -> Bool {
   jobs.size == earlier.size - Int(is_gone) and every i, job in jobs {
     was = earlier[if is_gone and i >= at { i + 1 } else { i }]

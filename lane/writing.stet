@@ -48,7 +48,7 @@ internal fn write_jobs(
     edit job = jobs[at]
     was_interrupted = job.stage is :interrupted(_)
     room = writer.write(edit job, room)
-    if was_interrupted and job.is_in_chip() { report_resumed(edit job, edit events) }
+    if was_interrupted and job.is_in_chip() { resume_and_report(edit job, edit events) }
 
     // No other job has this one's id, so their accounts still agree with them.
     prove agrees_with(jobs.items(), events.accounts)
@@ -60,7 +60,7 @@ internal fn write_jobs(
 
 // Takes a job that has just gone back into the chip to the word that it started from, and reports
 // that word.
-fn report_resumed(edit job: Job, edit events: Events) {
+fn resume_and_report(edit job: Job, edit events: Events) {
   proved require agrees_with([job], events.accounts)
   claim job.has_same_request(old job) and job.stage == old job.stage
   claim job.place == (old job).resumed_place() and job.position() == (old job).resume_point()
