@@ -7,7 +7,7 @@ import ./events { Account, Events }
 import ./job { Job }
 import ./markers { Era, Mark }
 import ./message { Message, MessageId, Move }
-import ./writer { Writer }
+import ./writer { Writer, adds_only_marks_for }
 
 // A lane's ids go up, so this is a binary search.
 internal fn find_job(jobs: Deque<Job>, id: MessageId) -> Size? {

@@ -4,7 +4,7 @@ import ./chip { Chip, Room, Sound, Voice, queue_size }
 import ./feed { Cursor, next_step }
 import ./job { Job }
 import ./markers { Mark, Markers }
-import ./message { Message, MessageId, sounds_in }
+import ./message { Message, sounds_in }
 
 // It mirrors the chip, so it's unique: what was written through a copy would be forgotten.
 internal unique type Writer {
@@ -59,7 +59,7 @@ internal fn Writer.write(edit self, edit job: Job, room: Room) -> Room {
   // Any marker that it adds is for this job, which is then in the chip.
   claim job.is_in_chip()
     or (job.stage == old job.stage and @markers.awaited.items() == old @markers.awaited.items())
-  claim only_adds_for(@markers.awaited.items(), old @markers.awaited.items(), job.id)
+  claim adds_only_marks_for(@markers.awaited.items(), old @markers.awaited.items(), [job])
 
   // The message's sounds are written in order from where the job had got to, each in its word's
   // voice, and the job moves on by just those.
@@ -126,7 +126,7 @@ internal fn Writer.write(edit self, edit job: Job, room: Room) -> Room {
     invariant @has_same_eras(old self)
     invariant job.is_in_chip()
       or (job.stage == old job.stage and @markers.awaited.items() == old @markers.awaited.items())
-    invariant only_adds_for(@markers.awaited.items(), old @markers.awaited.items(), job.id)
+    invariant adds_only_marks_for(@markers.awaited.items(), old @markers.awaited.items(), [job])
     invariant job.sounds_done() == (old job).sounds_done() + sounds_written()
     invariant @voice == voice_after(old @voice, Chip.write.calls)
     invariant Markers.place.calls.size == markers_written()
@@ -183,10 +183,15 @@ internal spec fn Writer.has_same_eras(self, other: Writer) -> Bool {
   @markers.era == other.markers.era and @markers.reported_era == other.markers.reported_era
 }
 
-spec fn only_adds_for(marks: [Mark], earlier: [Mark], id: MessageId) -> Bool {
-  every at, mark in marks {
-    if at < earlier.size { mark == earlier[at] } else { mark.message == id }
-  } and earlier.size <= marks.size
+// Whether `marks` is `earlier`, followed by some that are for these jobs.
+internal spec fn adds_only_marks_for(marks: [Mark], earlier: [Mark], jobs: [Job]) -> Bool {
+  earlier.size <= marks.size and every at, mark in marks {
+    if at < earlier.size {
+      mark == earlier[at]
+    } else {
+      any job in jobs { job.id == mark.message }
+    }
+  }
 }
 
 spec fn sounds_written() -> Int { Chip.write.calls.count(call => call.args.entry is :sound(_)) }

@@ -16,7 +16,7 @@ internal fn confirm_and_remove_if_finished(
   claim agrees_with(jobs.items(), events.accounts)
   claim keeps_stages(jobs.items(), (old jobs).items(), at, result)
   claim events.open_count() == (old events).open_count() - Int(result)
-  claim only_changes(events.accounts, old events.accounts, (old jobs)[at].id)
+  claim changes_only_accounts_of(events.accounts, old events.accounts, [(old jobs)[at]])
   claim Job.confirm called
   claim before Job.confirm(job, count) { job.id == (old jobs)[at].id and count == words }
   claim before Events.push(_, event) {

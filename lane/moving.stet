@@ -16,7 +16,7 @@ internal fn move_and_remove_if_finished(
   claim agrees_with(jobs.items(), events.accounts)
   claim keeps_stages(jobs.items(), (old jobs).items(), at, result)
   claim events.open_count() == (old events).open_count() - Int(result)
-  claim only_changes(events.accounts, old events.accounts, (old jobs)[at].id)
+  claim changes_only_accounts_of(events.accounts, old events.accounts, [(old jobs)[at]])
   claim before Events.push(_, event) { event is :moved(_, _) | :finished(_) }
   claim before Job.apply_move(job, _) { job.id == (old jobs)[at].id }
 
@@ -33,7 +33,7 @@ internal fn move_and_report(edit job: Job, edit events: Events) {
   claim job.moves.is_empty()
   claim if not (old job).moves.is_empty() { job.resume_point() == job.position() }
   claim job.position() == position_after(job.message, (old job).move_origin(), old job.moves)
-  claim events.accounts == with_moves(old events.accounts, job.id, job.position(), 0)
+  claim events.accounts == with_position_and_moves(old events.accounts, job.id, job.position(), 0)
 
   // Every move is made, and is reported with the word that it led to.
   claim Job.apply_move.calls.size == (old job.moves).size
@@ -47,8 +47,12 @@ internal fn move_and_report(edit job: Job, edit events: Events) {
     invariant Events.push.calls.size == at and Job.apply_move.calls.size == at
     invariant job.move_origin()
       == position_after(job.message, (old job).move_origin(), (old job.moves)[..at])
-    invariant events.accounts
-      == with_moves(old events.accounts, job.id, job.position(), (old job.moves).size - at)
+    invariant events.accounts == with_position_and_moves(
+      old events.accounts,
+      job.id,
+      job.position(),
+      (old job.moves).size - at,
+    )
 
     job.apply_move(move)
     events.push(:moved(job.id, job.position()))

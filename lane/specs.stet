@@ -24,15 +24,8 @@ spec fn keeps_stages(jobs: [Job], earlier: [Job], at: Int, is_gone: Bool) -> Boo
   }
 }
 
-// Whether the accounts are in the same lanes, and only this message's has changed.
-spec fn only_changes(accounts: [Account], earlier: [Account], changed: MessageId) -> Bool {
-  accounts.size == earlier.size and every id, account in accounts {
-    account.lane == earlier[id].lane and (id == Int(changed) or account == earlier[id])
-  }
-}
-
 // Whether the accounts are in the same lanes, and only those of these jobs have changed.
-spec fn only_shifts(accounts: [Account], earlier: [Account], jobs: [Job]) -> Bool {
+spec fn changes_only_accounts_of(accounts: [Account], earlier: [Account], jobs: [Job]) -> Bool {
   accounts.size == earlier.size and every id, account in accounts {
     account.lane == earlier[id].lane
       and (account == earlier[id] or any job in jobs { Int(job.id) == id })
@@ -52,17 +45,6 @@ internal spec fn is_written_in_order(jobs: [Job]) -> Bool {
 
 internal spec fn wait_for(jobs: [Job], marks: [Mark]) -> Bool {
   every job in jobs { job.waits_for(marks) }
-}
-
-// Whether `marks` is `earlier`, followed by some that are for these jobs.
-spec fn only_adds_for(marks: [Mark], earlier: [Mark], jobs: [Job]) -> Bool {
-  earlier.size <= marks.size and every at, mark in marks {
-    if at < earlier.size {
-      mark == earlier[at]
-    } else {
-      any job in jobs { job.id == mark.message }
-    }
-  }
 }
 
 // Whether each job has words or moves left, and the caller has been told just where it has got to.
@@ -93,7 +75,12 @@ spec fn with_position(accounts: [Account], id: MessageId, position: Int) -> [Acc
   accounts.with_item_at(Int(id), Account { ..account, position })
 }
 
-spec fn with_moves(accounts: [Account], id: MessageId, position: Int, moves: Int) -> [Account] {
+spec fn with_position_and_moves(
+  accounts: [Account],
+  id: MessageId,
+  position: Int,
+  moves: Int,
+) -> [Account] {
   account = accounts.get(Int(id)) else return accounts
   accounts.with_item_at(Int(id), Account { ..account, position, moves })
 }

@@ -16,10 +16,10 @@ internal fn write_jobs(
   claim is_written_in_order(jobs.items())
     and differ_only_by_writing(jobs.items(), (old jobs).items())
   claim agrees_with(jobs.items(), events.accounts) and writer.has_same_eras(old writer)
-  claim only_shifts(events.accounts, old events.accounts, (old jobs).items())
+  claim changes_only_accounts_of(events.accounts, old events.accounts, (old jobs).items())
   claim events.open_count() == (old events).open_count()
   claim wait_for(jobs.items(), writer.markers.awaited.items())
-  claim only_adds_for(
+  claim adds_only_marks_for(
     writer.markers.awaited.items(),
     old writer.markers.awaited.items(),
     (old jobs).items(),
@@ -42,7 +42,7 @@ internal fn write_jobs(
     invariant is_written_in_order(jobs.items())
       and differ_only_by_writing(jobs.items(), (old jobs).items())
     invariant agrees_with(jobs.items(), events.accounts) and writer.has_same_eras(old writer)
-    invariant only_shifts(events.accounts, old events.accounts, (old jobs).items())
+    invariant changes_only_accounts_of(events.accounts, old events.accounts, (old jobs).items())
     invariant every i in 0..at { jobs[i].stage is :written }
 
     edit job = jobs[at]
