@@ -42,6 +42,8 @@ internal fn next_step(
   room: Room,
   free: MarkerCount,
 ) -> Step {
+  // The first is tested on entry, which lets the compiler drop guards from the body. The second
+  // never runs, and makes each caller prove that the test passes.
   require cursor.is_unfinished(message)
   proved require cursor.is_unfinished(message)
 

@@ -30,7 +30,9 @@ internal fn find_job(jobs: Deque<Job>, id: MessageId) -> Size? {
   none
 }
 
-// It's inline so that its callers' facts prove that the event is allowed.
+// If the job at this index is at its end with no move to make, this removes it, reports that it has
+// finished and returns true. It's inline so that its callers' facts prove that the event is
+// allowed.
 inline fn remove_if_finished(edit jobs: Deque<Job>, at: Size, edit events: Events) -> Bool {
   if not jobs[at].is_finished() { return false }
   events.push(:finished(jobs.remove(at).id))

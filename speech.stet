@@ -124,30 +124,32 @@ pub fn Driver.new() -> Driver { Driver {} }
 // Queues a message, and starts on it if the chip has room.
 pub fn Driver.say(
   edit self,
-  take words: Message,
+  take message: Message,
   priority: Priority = :normal,
 ) -> ignorable MessageId uses Chip {
   claim never uses Job.confirm
   claim Int(result) == old @next_id and @next_id == old @next_id + 1
-  claim if words.words.size > 0 {
-    @lanes[Int(priority)].last() is some(job) and job.id == result and identical(job.message, words)
+  claim if message.words.size > 0 {
+    @lanes[Int(priority)].last() is some(job)
+      and job.id == result
+      and identical(job.message, message)
   }
 
   // It stops the voice just when less urgent speech is in the way, or an earlier driver's may be.
-  claim Chip.flush.calls.size == Int(words.words.size > 0 and (old self).must_flush_for(priority))
+  claim Chip.flush.calls.size == Int(message.words.size > 0 and (old self).must_flush_for(priority))
 
-  is_empty = words.word_count() == 0
+  is_empty = message.word_count() == 0
   if not is_empty { @make_way_for(priority) }
 
   id = MessageId(@next_id)
   @next_id += 1
-  @events.open(Int(priority), words.word_count())
+  @events.open(Int(priority), message.word_count())
   if is_empty {
     @events.push(:finished(id))
     return id
   }
 
-  @lanes[Int(priority)].push_back(Job(id, words))
+  @lanes[Int(priority)].push_back(Job(id, message))
   @refill()
   id
 }
