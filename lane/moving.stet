@@ -21,6 +21,9 @@ internal fn move_and_remove_if_finished(
   claim before Job.apply_move(job, _) { job.id == (old jobs)[at].id }
 
   move_and_report(edit jobs[at], edit events)
+
+  // The other jobs' accounts are untouched. Saying so spares the prover its longer search.
+  prove every other, job in jobs { other == at or agrees_with([job], events.accounts) }
   remove_if_finished(edit jobs, at, edit events)
 }
 
